@@ -1,0 +1,51 @@
+// Attempts at exercises, and the rule for which of them count.
+
+// Orders attempts by their time, then by their number, and then by their line in the file.
+pub type When = (Int, Int, Int)
+
+// Learners and exercises are each numbered from 0.
+pub data Attempt { learner: Size, exercise: Size, passed: Bool, when: When = (0, 0, 0) }
+
+spec fn is_same_pair(a: Attempt, b: Attempt) -> Bool {
+  a.learner == b.learner and a.exercise == b.exercise
+}
+
+// Returns each learner's first attempt at each exercise.
+pub fn firsts(attempts: [Attempt]) -> List<Attempt> {
+  // Nothing is made up.
+  claim every kept in result { attempts.has(kept) }
+
+  // Whatever was tried is counted, and never by a later attempt.
+  claim every attempt in attempts {
+    any kept in result { is_same_pair(kept, attempt) and kept.when <= attempt.when }
+  }
+
+  // Nobody is counted twice at one exercise.
+  claim every i in 0..result.size {
+    every j in 0..i { not is_same_pair(result[i], result[j]) }
+  }
+
+  var earliest = Map<(Size, Size), Attempt>()
+  for at, attempt in attempts {
+    invariant every pair, kept in earliest {
+      pair == (kept.learner, kept.exercise) and attempts.has(kept)
+    }
+
+    invariant every seen in attempts[..at] {
+      earliest.get((seen.learner, seen.exercise)) is some(kept) and kept.when <= seen.when
+    }
+
+    pair = (attempt.learner, attempt.exercise)
+    if earliest.get(pair) is some(kept) and kept.when <= attempt.when { continue }
+    earliest[pair] = attempt
+  }
+
+  earliest.values()
+}
+
+test "a retry doesn't count, even if it's listed first" {
+  first = Attempt { learner: 0, exercise: 0, passed: false, when: (1, 0, 3) }
+  retry = Attempt { ..first, passed: true, when: (2, 0, 2) }
+  other = Attempt { ..retry, learner: 1 }
+  expect firsts([retry, first, other]) == [first, other]
+}

@@ -1,0 +1,51 @@
+fn results(text: Str) -> List<Bool> { read(text).attempts.map(attempt => attempt.passed) }
+
+test "columns are found by name, as a spreadsheet writes them" {
+  book = read("\u{feff}Passed; Exercise ;note;LEARNER\r\nYes;\"Loops; 2\";;a\r\nFAIL; If ;x; a\r\n")
+  expect book.exercises == ["Loops; 2", "If"]
+  expect book.learner_count == 1
+  expect book.attempts.map(attempt => attempt.passed) == [true, false]
+}
+
+test "with no times, the first row is the first attempt" {
+  expect results("learner,exercise,passed\na,x,0\nb,x,1\na,x,1\nb,x,0\n") == [false, true]
+}
+
+test "the earliest time is the first attempt, wherever its row is" {
+  column = each("time", "timestamp", "attempt")
+  expect results("learner,exercise,passed,{column}\na,x,1,10\na,x,0,9\n") == [false]
+}
+
+test "dates are compared as moments" {
+  earlier =
+    each("2027-01-07", "2027-01-07 08:59", "2027-01-07 08:59:59", "2027-01-07T10:00:00+02:00")
+  expect results("learner,exercise,passed,time\na,x,1,2027-01-07T09:00:00Z\na,x,0,{earlier}\n")
+    == [false]
+}
+
+test "equal times go by the attempt's number, and then by the row" {
+  expect results("learner,exercise,passed,time,attempt\na,x,1,5,2\na,x,0,5,1\na,x,1,5,1\n")
+    == [false]
+}
+
+test "a bad row is refused with its line" {
+  (row, mistake) = each(
+    (" ,x,1,1,1", Mistake.blank_learner),
+    ("a,,1,1,1", Mistake.blank_exercise),
+    ("a,x,,1,1", Mistake.bad_result),
+    ("a,x,0.5,1,1", Mistake.bad_result),
+    ("a,x,1,,1", Mistake.bad_time),
+    ("a,x,1,2027-02-30,1", Mistake.bad_time),
+    ("a,x,1,2027-02-03,1", Mistake.mixed_times),
+    ("a,x,1,1,first", Mistake.bad_attempt),
+  )
+  _ = read("learner,exercise,passed,time,attempt\na,x,1,1,1\n{row}\n") catch Invalid(e) {
+    expect e == Invalid { line: 3, mistake }
+    return
+  }
+
+  panic("the row was accepted")
+}
+
+expect read("a,x,1\n") fails Invalid { mistake: :missing_column, .. }
+expect read("learner,exercise,passed\n") fails Invalid { mistake: :no_attempts, .. }
