@@ -1,0 +1,39 @@
+// Gradebooks for the other tests.
+import random
+import ./attempts { Attempt }
+import ./gradebook { Gradebook }
+
+// Each row is a learner, and each column an exercise: A, B and so on. 1 is a pass, 0 a fail, and a
+// dot is no attempt.
+pub fn grid(rows: Str) -> Gradebook {
+  learners = rows.words().list()
+  var attempts = List<Attempt>()
+  for learner, row in learners {
+    for exercise, mark in row.bytes {
+      if mark == '.' { continue }
+      attempts.push(Attempt { learner, exercise, passed: mark == '1', when: (0, 0, attempts.size) })
+    }
+  }
+
+  exercises = List.filled_by(learners[0].size, at => "{Char(u8(65 + at))}")
+  Gradebook { exercises, learner_count: learners.size, attempts }
+}
+
+// There are few learners and exercises, so that generated rows often overlap.
+pub type Few = Int where 0 <= it < 6
+pub data Row { learner: Few, exercise: Few, passed: Bool }
+
+pub fn csv_of(rows: [Row]) -> Text {
+  lines = rows.map(row => "kid-{row.learner},Task {row.exercise},{row.passed}\n")
+  "learner,exercise,passed\n" + lines.join("")
+}
+
+// A sparse, untidy file of 1 to 40 rows, with retries.
+pub fn random_rows(seed: u32) -> List<Row> {
+  var rng = random.new(seed), rows = List<Row>()
+  for _ in 0..=rng.below(40) {
+    rows.push(Row { learner: rng.below(6), exercise: rng.below(6), passed: rng.chance(0.5) })
+  }
+
+  rows
+}
