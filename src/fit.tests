@@ -1,0 +1,90 @@
+import random
+import ./gradebook
+import ./groups
+import ./samples { csv_of, grid, random_rows }
+
+test "two exercises are as far apart as the log odds of passing one and not the other" {
+  fit = of(grid("10 ".repeat(30) + "01 ".repeat(10)).attempts)
+  expect fit.exercises[0].difficulty.is_near(-F64(3).ln() / 2.0, 1e-4)
+  expect fit.exercises[1].difficulty.is_near(F64(3).ln() / 2.0, 1e-4)
+  expect fit.exercises[0].standard_error.is_near((1.0 / 30.0 + 1.0 / 10.0).sqrt() / 2.0, 1e-4)
+  expect fit.skills[0].is_near(0.0, 1e-4)
+}
+
+test "every core has a fit, centered on 0, whatever the order of its rows" (seed: u32) {
+  for group in groups.split(gradebook.read(csv_of(random_rows(seed)))) {
+    fit = of(group.core)
+    backward = of(group.core.reversed())
+    expect fit.exercises.values().sum(estimate => estimate.difficulty).is_near(0.0, 1e-6)
+    for exercise, estimate in fit.exercises {
+      expect estimate.standard_error > 0.0
+      expect estimate.difficulty.is_near(backward.exercises[exercise].difficulty, 1e-3)
+    }
+  }
+}
+
+const true_difficulties: List<F64> = [-0.7, -0.5, -0.3, -0.1, 0.1, 0.3, 0.5, 0.7]
+
+// Each exercise is harder than the last, and is reached only by stronger learners.
+fn course_with_dropouts(seed: Int, learner_count: Size) -> gradebook.Gradebook {
+  var rng = random.new(seed), rows = ""
+  for _ in 0..learner_count {
+    skill = 1.5 * rng.normal()
+    for at, difficulty in true_difficulties {
+      reaches = at < 2 or skill > 0.7 * F64(at - 5)
+      rows += if not reaches {
+        "."
+      } else if rng.chance(1.0 / (1.0 + (difficulty - skill).exp())) {
+        "1"
+      } else {
+        "0"
+      }
+    }
+
+    rows += " "
+  }
+
+  grid(rows)
+}
+
+fn pass_rate(book: gradebook.Gradebook, exercise: Size) -> F64 {
+  tried = book.attempts.filter(attempt => attempt.exercise == exercise)
+  F64(tried.count(attempt => attempt.passed)) / F64(tried.size)
+}
+
+test "true difficulties are found, though the hardest exercise has the better pass rate" {
+  book = course_with_dropouts(1, 20_000)
+  expect pass_rate(book, 7) > pass_rate(book, 0) + 0.1
+  fit = of(groups.split(book)[0].core)
+  for at, difficulty in true_difficulties {
+    expect fit.exercises[at].difficulty.is_near(difficulty, 0.1)
+  }
+}
+
+test "the truth is within two standard errors about 95 times in 100" {
+  var hits = 0
+  for seed in 0..125 {
+    fit = of(groups.split(course_with_dropouts(seed, 400))[0].core)
+    for at, estimate in fit.exercises {
+      if estimate.difficulty.is_near(true_difficulties[at], 2.0 * estimate.standard_error) {
+        hits += 1
+      }
+    }
+  }
+
+  expect 930 <= hits <= 975
+}
+
+// Fifty learners put each exercise above the one before it, and one learner closes the ring.
+test "a ruler that's hundreds of logits long still settles" {
+  var attempts = List<Attempt>()
+  for exercise in 0..100 {
+    for _ in 0..(if exercise == 99 { 1 } else { 50 }) {
+      learner = attempts.size / 2
+      attempts.push(Attempt { learner, exercise, passed: true })
+      attempts.push(Attempt { learner, exercise: (exercise + 1) % 100, passed: false })
+    }
+  }
+
+  expect of(attempts).exercises[99].difficulty.is_near(49.5 * F64(49).ln(), 0.01)
+}
