@@ -1,0 +1,120 @@
+// What's shown for each group: its exercises and learners, on its ruler or beyond it.
+import ./attempts { Attempt }
+import ./course { Course }
+import ./fit
+import ./gradebook { Gradebook }
+import ./groups { Group }
+
+// The ruler's unit. Measures are rounded once, so that findings agree with the numbers shown.
+pub type Logits = Decimal(2)
+
+// The margin is two standard errors, which covers the true difficulty about 95 times in 100.
+pub data Measure { difficulty: Logits, margin: Logits }
+
+pub type Place =
+  | on_scale(Measure)
+  | everyone_passed
+  | everyone_failed
+  | not_comparable  // Its results are mixed, but don't tie it to another exercise from both sides.
+
+pub type Exercise {
+  pub name: Text,
+  pub position: Size,
+  pub readonly passes: Size,
+  pub readonly tries: Size,
+  pub readonly place: Place,
+}
+  claim (@place is :everyone_passed) == (@passes == @tries)
+  claim (@place is :everyone_failed) == (@passes == 0)
+  // No difficulty is invented: it takes someone who passed and someone who failed.
+  claim if @place is :on_scale(_) { 0 < @passes < @tries }
+
+pub fn Exercise.new(name: Str, position: Size, results: [Bool], measure: Measure?) -> Exercise {
+  require results.size > 0
+  claim result.tries == results.size and result.passes == results.count(passed => passed)
+  claim if 0 < result.passes < result.tries { result.measure() == measure }
+
+  passes = results.count(passed => passed)
+  place: Place = if passes == results.size {
+    :everyone_passed
+  } else if passes == 0 {
+    :everyone_failed
+  } else if measure is some(known) {
+    :on_scale(known)
+  } else {
+    :not_comparable
+  }
+
+  Exercise { name, position, passes, tries: results.size, place }
+}
+
+pub fn Exercise.measure(self) -> Measure? {
+  if @place is :on_scale(measure) { measure } else { none }
+}
+
+// Like an exercise, a learner with no fail or no pass on the ruler has no finite measure.
+pub data Learners {
+  skills: List<Logits> = [],
+  passed_all: Int = 0,
+  failed_all: Int = 0,
+  tried_none: Int = 0,
+}
+
+pub fn Learners.count(self) -> Int { @skills.size + @passed_all + @failed_all + @tried_none }
+
+// The exercises are in the course's order.
+pub data Panel { exercises: List<Exercise>, learners: Learners }
+
+fn to_logits(value: F64) -> Logits {
+  Logits.from_float(value, :half_even) else panic("a fit is finite")
+}
+
+fn to_measure(estimate: fit.Estimate) -> Measure {
+  Measure {
+    difficulty: to_logits(estimate.difficulty),
+    margin: to_logits(2.0 * estimate.standard_error),
+  }
+}
+
+fn place_learners(group: Group, fitted: fit.Fit, by_learner: Map<Size, List<Attempt>>) -> Learners {
+  var learners = Learners {}
+  for learner in group.learners {
+    if fitted.skills.get(learner) is some(skill) {
+      learners.skills.push(to_logits(skill))
+      continue
+    }
+
+    // A learner with mixed results on the ruler would be in its core, so one attempt tells all.
+    match by_learner[learner].first_where(
+      attempt => fitted.exercises.has(attempt.exercise)
+    )?.passed {
+      some(true) => learners.passed_all += 1
+      some(false) => learners.failed_all += 1
+      none => learners.tried_none += 1
+    }
+  }
+
+  learners
+}
+
+// Fits each group by itself. The panels are in the order of their first exercises.
+pub fn of(book: Gradebook, order: Course) -> List<Panel> {
+  by_exercise = book.attempts.group_by(attempt => attempt.exercise)
+  by_learner = book.attempts.group_by(attempt => attempt.learner)
+  var panels = List<Panel>()
+  for group in groups.split(book) {
+    fitted = fit.of(group.core)
+    var exercises = group.exercises.map(
+      exercise => Exercise(
+        book.exercises[exercise],
+        order.positions[exercise],
+        by_exercise[exercise].map(attempt => attempt.passed),
+        fitted.exercises.get(exercise).map(estimate => to_measure(estimate)),
+      )
+    )
+    exercises.sort_by(exercise => exercise.position)
+    panels.push(Panel { exercises, learners: place_learners(group, fitted, by_learner) })
+  }
+
+  panels.sorted_by(panel => panel.exercises[0].position)
+}
