@@ -11,6 +11,6 @@
 2. An exercise that everyone passed, or everyone failed, is shown beyond the scale with no number.
 3. Groups with no exercise linking them are never on the same ruler.
 4. A late exercise doesn't look easy just because only strong learners reached it.
-5. Every gap and every exercise that comes too early is highlighted, and nothing else is.
+5. Every gap, steep step and exercise that comes too early is highlighted, and nothing else is.
 6. Every exercise that was tried is named, and no name on a ruler covers another.
 7. No learner's id appears in anything that the command prints or saves.

@@ -1,0 +1,58 @@
+// A course with these difficulties, in this order.
+fn course_of(difficulties: [Logits], margin: Logits = 0.2) -> Panel {
+  exercises = List.filled_by(difficulties.size, at => Exercise("", at + 1, [true, false], Measure {
+    difficulty: difficulties[at],
+    margin,
+  }))
+
+  Panel { exercises, learners: panels.Learners { skills: [0.0, 0.5, 0.7, 1.0] } }
+}
+
+fn early_in(difficulties: [Logits]) -> List<Size> {
+  of(course_of(difficulties), 1).too_early.keys()
+}
+
+fn ends(climbs: [Climb]) -> List<(Size, Size)> {
+  climbs.map(step => (step.from.position, step.to.position))
+}
+
+expect of(course_of([]), 1) == Findings {}
+expect of(course_of([0, 0, 0.99, 0.5, 1.98]), 1) == Findings {}
+expect gaps([3, 0, 1, 0, 1, 3.5], 1) == [Gap { low: 0, high: 1 }, Gap { low: 1, high: 3 }]
+
+test "a gap names its ends, and counts the learners inside it" {
+  found = of(course_of([0, -0.5, 1.3, 1]), 1)
+  expect ends(found.gaps) == [(1, 4)]
+  expect found.gaps[0].learners == 2
+  expect found.gaps[0].confidence == :sure
+}
+
+test "a step is steep even if a much later exercise fills its gap" {
+  found = of(course_of([0, -2, 1, 1, 1, 0.5]), 1)
+  expect ends(found.steep_steps) == [(1, 3)]
+  expect ends(found.gaps) == [(2, 1)]
+}
+
+test "a spike is too early, even if the course later climbs past it" {
+  expect early_in([0, 1.4, 0.2, 0.3, 0.4, 1, 1.5, 2, 2.5, 3, 3.5]) == [2]
+  expect early_in([0, 1.39, 0.2, 0.3, 0.4, 1, 1.5, 2, 2.5, 3, 3.5]).is_empty()
+}
+
+test "one breather blames nothing, and coming back from it isn't steep" {
+  found = of(course_of([2, 2, 2, 0, 2]), 1)
+  expect found.too_early.is_empty() and found.steep_steps.is_empty()
+}
+
+test "findings are tentative when margins meet" {
+  found = of(course_of([0, 1, 0], margin: 0.5), 1)
+  expect found.gaps[0].confidence == :tentative
+  expect found.steep_steps[0].confidence == :tentative
+  expect found.too_early[2] == :tentative
+}
+
+test "an exercise that everyone failed is too early, unless nothing on the ruler follows it" {
+  later = [Measure { difficulty: 5, margin: 1 }]
+  expect too_early(Exercise("", 1, [false; 10], none), later, 1) == :sure
+  expect too_early(Exercise("", 1, [false; 9], none), later, 1) == :tentative
+  expect too_early(Exercise("", 1, [false; 10], none), [], 1) is none
+}
