@@ -3,14 +3,21 @@ import cli
 import csv
 import io
 import system
+import ./course
+import ./findings
+import ./fit
 import ./gradebook
+import ./panels
+import ./report
 
 // Places exercise difficulty and learner skill on one ruler.
 data Options {
   attempts: cli.FileOrDash,  // a CSV file with the columns learner, exercise and passed
+  course: cli.File?,         // the exercises in order, with a name on each line
+  jump: findings.Jump = 1,   // highlight differences of at least this many logits
 }
 
-Options is cli.Cli { attempts as "ATTEMPTS" }
+Options is cli.Cli { attempts as "ATTEMPTS", jump as "--jump LOGITS" }
 
 // A mistake in what a file holds, as a message for the user.
 type BadInput { message: Text }
@@ -28,9 +35,22 @@ fn read_gradebook(file: cli.FileOrDash) -> gradebook.Gradebook {
   }
 }
 
+fn read_course(file: cli.File, book: gradebook.Gradebook) -> course.Course {
+  list = io.read_text(file.path())
+  course.from_list(book.exercises, list) catch e {
+    message: Text = match e {
+      :repeated(name) => "the course lists {report.quoted(name)} twice"
+      :left_out(name) => "the course doesn't list {report.quoted(name)}"
+    }
+
+    fail BadInput { message }
+  }
+}
+
 fn run(options: Options) {
   book = read_gradebook(options.attempts)
-  Console.print(book.attempts.size.with_noun("first attempt", "first attempts"))
+  order = if options.course is some(file) { read_course(file, book) } else { course.guess(book) }
+  io.write_stdout(report.text(panels.of(book, order), order, options.jump))
 }
 
 fn main() -> u8 {
@@ -38,6 +58,7 @@ fn main() -> u8 {
   run(options) catch e {
     return match e {
       BadInput(bad) => io.report(1, "ruler: {system.unquoted_line(bad.message)}")
+      fit.DidNotSettle(_) => io.report(1, "ruler: the model didn't settle on a fit")
       io.Error(error) => io.report(2, "ruler: {error}")
     }
   }

@@ -1,5 +1,5 @@
 // These tests run the real main on a simulated machine.
-import server/scenarios { CommandResult, run_command }
+import server/scenarios { CommandResult, run_command, write_file }
 
 const two_exercises = """
   learner,exercise,passed
@@ -38,5 +38,41 @@ test "input that can't be used is refused" with scenarios {
       == refusal(1, "line 2: the exercise is blank")
     expect run_command("-", input: "learner,exercise,passed\na,x")
       == refusal(1, "line 2: a row has a different number of cells than the header")
+  })
+}
+
+test "the report has each exercise and each finding" with scenarios {
+  with_tool(() => {
+    expect run_command("in.csv").stdout == """
+      4 learners, 2 exercises, 8 first attempts
+      The course's order was guessed from the learners' paths. To set it, use --course.
+
+      #  Exercise   Difficulty  Passed
+      1  Print     -0.55 ±1.15  3 of 4
+      2  Loops     +0.55 ±1.15  1 of 4
+
+      Gap: 1.10 logits between "Print" and "Loops", with 4 learners in it. This could be chance.
+      Steep step: "Loops" is 1.10 logits above every earlier exercise on the ruler. This could be chance.
+
+      """
+  })
+}
+
+test "--course sets the order, and has to list each exercise once" with scenarios {
+  with_tool(() => {
+    write_file("order", "Loops\nPrint\n")
+    expect run_command("in.csv --course order").stdout.contains("Too early")
+    write_file("order", "Loops\n")
+    expect run_command("in.csv --course order") == refusal(1, "the course doesn't list \"Print\"")
+    write_file("order", "Loops\nLoops\n")
+    expect run_command("in.csv --course order") == refusal(1, "the course lists \"Loops\" twice")
+  })
+}
+
+test "--jump sets what counts as steep" with scenarios {
+  with_tool(() => {
+    expect run_command("in.csv --jump 1.1").stdout.contains("1.10 logits between")
+    expect run_command("in.csv --jump 1.11").stdout.contains("No gaps")
+    for jump in ["0", "-1", "nan"] { expect run_command("in.csv --jump {jump}").exit_code == 2 }
   })
 }

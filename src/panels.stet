@@ -65,6 +65,8 @@ pub fn Learners.count(self) -> Int { @skills.size + @passed_all + @failed_all + 
 // The exercises are in the course's order.
 pub data Panel { exercises: List<Exercise>, learners: Learners }
 
+pub fn Panel.has_ruler(self) -> Bool { @exercises.any(exercise => exercise.place is :on_scale(_)) }
+
 fn to_logits(value: F64) -> Logits {
   Logits.from_float(value, :half_even) else panic("a fit is finite")
 }

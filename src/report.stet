@@ -1,0 +1,140 @@
+// Puts the results into words, for the terminal and for the chart.
+import printf
+import unicode
+import ./course { Course }
+import ./findings { Confidence, Findings, Jump }
+import ./panels { Exercise, Logits, Panel }
+
+// An exercise's name is outside text, which mustn't be able to control a terminal.
+pub fn quoted(name: Str) -> Text { "\"{printf.replace_control_chars(name)}\"" }
+
+pub fn signed(value: Logits) -> Text {
+  if value > 0 { "+{value}" } else { "{value}" }
+}
+
+pub fn learners(count: Int) -> Text { count.with_noun("learner", "learners") }
+
+fn size_of(all: [Panel]) -> Text {
+  exercises = all.sum(panel => panel.exercises.size).with_noun("exercise", "exercises")
+  "{learners(all.sum(panel => panel.learners.count()))}, {exercises}"
+}
+
+pub fn totals(all: [Panel]) -> Text {
+  tries = all.sum(panel => panel.exercises.sum(exercise => exercise.tries))
+  "{size_of(all)}, {tries.with_noun("first attempt", "first attempts")}"
+}
+
+pub fn group_heading(all: [Panel], at: Size) -> Text {
+  "Group {at + 1} of {all.size}: {size_of(all[at..at + 1])}"
+}
+
+// What a reader has to know before trusting the rest.
+pub fn cautions(all: [Panel], order: Course) -> List<Text> {
+  var lines = List<Text>()
+  if all.size > 1 {
+    lines.push(
+      "Too little links these {all.size} groups to share a ruler. Don't compare numbers between them."
+    )
+  }
+
+  if order.is_guessed {
+    lines.push("The course's order was guessed from the learners' paths. To set it, use --course.")
+  }
+
+  lines
+}
+
+pub fn place(exercise: Exercise) -> Text {
+  match exercise.place {
+    :on_scale(measure) => "{signed(measure.difficulty)} ±{measure.margin}"
+    :everyone_passed => "everyone passed"
+    :everyone_failed => "everyone failed"
+    :not_comparable => "can't be placed"
+  }
+}
+
+pub fn passes(exercise: Exercise) -> Text {
+  "{exercise.passes.with_commas()} of {exercise.tries.with_commas()}"
+}
+
+pub table Kind | title: Str {
+  gap          | "Gap"
+  steep_step   | "Steep step"
+  too_early    | "Too early"
+}
+
+pub data Remark { kind: Kind, text: Text }
+
+fn remark(kind: Kind, text: Str, confidence: Confidence) -> Remark {
+  Remark {
+    kind,
+    text: if confidence is :sure { "{text}." } else { "{text}. This could be chance." },
+  }
+}
+
+// A sentence for each finding.
+pub fn remarks(panel: Panel, found: Findings) -> List<Remark> {
+  var all = List<Remark>()
+  for gap in found.gaps {
+    ends = "{quoted(gap.from.name)} and {quoted(gap.to.name)}"
+    all.push(
+      remark(
+        :gap,
+        "{gap.rise()} logits between {ends}, with {learners(gap.learners)} in it",
+        gap.confidence,
+      )
+    )
+  }
+
+  for step in found.steep_steps {
+    text =
+      "{quoted(step.to.name)} is {step.rise()} logits above every earlier exercise on the ruler"
+    all.push(remark(:steep_step, text, step.confidence))
+  }
+
+  for exercise in panel.exercises {
+    confidence = found.too_early.get(exercise.position) else continue
+    all.push(
+      remark(:too_early, "{quoted(exercise.name)} is much harder than what follows it", confidence)
+    )
+  }
+
+  all
+}
+
+// What to say of a panel that has no remarks.
+pub fn nothing_found(panel: Panel) -> Str {
+  if panel.has_ruler() {
+    return "No gaps, no steep steps, and nothing comes too early."
+  }
+
+  "There's no ruler here. That takes learners who differ over which exercises they pass."
+}
+
+fn exercise_table(panel: Panel) -> Text {
+  var rows: List<List<Text>> = [["#", "Exercise", "Difficulty", "Passed"]]
+  for exercise in panel.exercises {
+    rows.push([
+      "{exercise.position}",
+      printf.replace_control_chars(exercise.name),
+      place(exercise),
+      passes(exercise),
+    ])
+  }
+
+  unicode.format_table(rows, [:right, :left, :right, :right])
+}
+
+pub fn text(all: [Panel], order: Course, jump: Jump) -> Text {
+  var out = "{totals(all)}\n"
+  for caution in cautions(all, order) { out += "{caution}\n" }
+  for at, panel in all {
+    if all.size > 1 { out += "\n{group_heading(all, at)}\n" }
+    out += "\n{exercise_table(panel)}\n"
+    said = remarks(panel, findings.of(panel, jump))
+    for line in said { out += "{line.kind.title}: {line.text}\n" }
+    if said.is_empty() { out += "{nothing_found(panel)}\n" }
+  }
+
+  out
+}
