@@ -3,6 +3,7 @@ import cli
 import csv
 import io
 import system
+import ./chart
 import ./course
 import ./findings
 import ./fit
@@ -13,13 +14,16 @@ import ./report
 // Places exercise difficulty and learner skill on one ruler.
 data Options {
   attempts: cli.FileOrDash,  // a CSV file with the columns learner, exercise and passed
+  out: cli.File?,            // save the SVG here, and print a report in its place
   course: cli.File?,         // the exercises in order, with a name on each line
   jump: findings.Jump = 1,   // highlight differences of at least this many logits
 }
 
-Options is cli.Cli { attempts as "ATTEMPTS", jump as "--jump LOGITS" }
+Options is cli.Cli {
+  attempts as "ATTEMPTS", out as "-o --out", jump as "--jump LOGITS"
+}
 
-// A mistake in what a file holds, as a message for the user.
+// A mistake in what the command was given, as a message for the user.
 type BadInput { message: Text }
 
 fn read_gradebook(file: cli.FileOrDash) -> gradebook.Gradebook {
@@ -47,10 +51,20 @@ fn read_course(file: cli.File, book: gradebook.Gradebook) -> course.Course {
   }
 }
 
+fn would_overwrite_input(options: Options) -> Bool {
+  out = options.out else return false
+  inputs = [options.attempts.path(), options.course?.path()]
+  inputs.any(input => input is some(path) and io.is_same_file(path, out.path()))
+}
+
 fn run(options: Options) {
+  if would_overwrite_input(options) { fail BadInput { message: "--out is one of the inputs" } }
   book = read_gradebook(options.attempts)
   order = if options.course is some(file) { read_course(file, book) } else { course.guess(book) }
-  io.write_stdout(report.text(panels.of(book, order), order, options.jump))
+  all = panels.of(book, order)
+  picture = chart.draw(all, order)
+  io.save_or_print(options.out?.path(), add => add(picture))
+  if options.out is not none { io.write_stdout(report.text(all, order, options.jump)) }
 }
 
 fn main() -> u8 {

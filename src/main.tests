@@ -1,5 +1,5 @@
 // These tests run the real main on a simulated machine.
-import server/scenarios { CommandResult, run_command, write_file }
+import server/scenarios { CommandResult, read_file, run_command, write_file }
 
 const two_exercises = """
   learner,exercise,passed
@@ -43,7 +43,7 @@ test "input that can't be used is refused" with scenarios {
 
 test "the report has each exercise and each finding" with scenarios {
   with_tool(() => {
-    expect run_command("in.csv").stdout == """
+    expect run_command("in.csv -o c.svg").stdout == """
       4 learners, 2 exercises, 8 first attempts
       The course's order was guessed from the learners' paths. To set it, use --course.
 
@@ -61,7 +61,7 @@ test "the report has each exercise and each finding" with scenarios {
 test "--course sets the order, and has to list each exercise once" with scenarios {
   with_tool(() => {
     write_file("order", "Loops\nPrint\n")
-    expect run_command("in.csv --course order").stdout.contains("Too early")
+    expect run_command("in.csv --course order -o c.svg").stdout.contains("Too early")
     write_file("order", "Loops\n")
     expect run_command("in.csv --course order") == refusal(1, "the course doesn't list \"Print\"")
     write_file("order", "Loops\nLoops\n")
@@ -71,8 +71,36 @@ test "--course sets the order, and has to list each exercise once" with scenario
 
 test "--jump sets what counts as steep" with scenarios {
   with_tool(() => {
-    expect run_command("in.csv --jump 1.1").stdout.contains("1.10 logits between")
-    expect run_command("in.csv --jump 1.11").stdout.contains("No gaps")
+    expect run_command("in.csv --jump 1.1 -o c.svg").stdout.contains("1.10 logits between")
+    expect run_command("in.csv --jump 1.11 -o c.svg").stdout.contains("No gaps")
     for jump in ["0", "-1", "nan"] { expect run_command("in.csv --jump {jump}").exit_code == 2 }
+  })
+}
+
+test "the chart is printed, or saved with --out" with scenarios {
+  with_tool(() => {
+    printed = run_command("in.csv").stdout
+    expect printed.starts_with("<svg ") and printed.ends_with("</svg>\n")
+    expect run_command("in.csv --out c.svg").exit_code == 0
+    expect read_file("c.svg") == printed
+  })
+}
+
+test "an input is never overwritten" with scenarios {
+  with_tool(() => {
+    write_file("order", "Print\nLoops\n")
+    for out in ["./in.csv", "order"] {
+      expect run_command("in.csv --course order -o {out}")
+        == refusal(1, "--out is one of the inputs")
+    }
+  })
+}
+
+test "no learner is named" with scenarios {
+  with_tool(() => {
+    for arguments in ["in.csv", "in.csv -o c.svg", "-"] {
+      output = run_command(arguments, input: "learner,exercise,passed\n1,Print,kid-1\n")
+      expect not (output.stdout + output.stderr).contains("kid")
+    }
   })
 }

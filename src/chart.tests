@@ -1,0 +1,40 @@
+import ./gradebook { Gradebook }
+import ./samples { csv_of, grid, random_rows }
+
+fn chart_of(book: Gradebook) -> Text {
+  order = course.guess(book)
+  draw(panels.of(book, order), order)
+}
+
+// What a reader sees, in the order that it's drawn, with a bar after each piece of text.
+fn words_in(picture: Str) -> Text {
+  texts = picture.lines().filter_map(line => line.strip_suffix("</text>"))
+  "|" + texts.map(line => "{line.cut_last('>').1 else panic("there's a tag")}|").join("")
+}
+
+test "what everyone passed or failed is beyond the scale, with no number" {
+  words = words_in(chart_of(grid("1100 1010")))
+  expect words.contains("|▲ Beyond the top of the scale|4|D|everyone failed|")
+  expect words.contains("|▼ Beyond the bottom of the scale|1|A|everyone passed|")
+  expect words.contains("|2|B|0.00 ±1.41|")
+}
+
+test "each group has a ruler of its own, if it has anything to put on one" {
+  words = words_in(chart_of(grid("10... 01... ..10. ..01. ....1")))
+  [_, first, second, third] = words.split_text("|Group ").list() else panic("three groups")
+  expect first.count("|logits|") == 1 and first.contains("|A|") and not first.contains("|C|")
+  expect second.count("|logits|") == 1 and second.contains("|C|") and not second.contains("|A|")
+  expect third.count("|logits|") == 0 and third.contains("|E|")
+}
+
+test "every exercise is named once" (seed: u32) {
+  book = gradebook.read(csv_of(random_rows(seed)))
+  words = words_in(chart_of(book))
+  for name in book.exercises { expect words.count("|{name}|") == 1 }
+}
+
+test "a name can't break the markup" {
+  picture = chart_of(gradebook.read("learner,exercise,passed\na,<script>&\u{1}x,1\n"))
+  expect picture.contains("&lt;script&gt;&amp;\u{fffd}x")
+  expect not picture.contains("<script")
+}
