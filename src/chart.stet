@@ -1,8 +1,10 @@
 // Draws the page: a heading, and then each group's ruler with what lies beyond it.
 import markup
+import unicode/wrapping
 import ./course { Course }
+import ./findings { Findings, Jump }
 import ./layout { row_height }
-import ./panels { Exercise, Panel, Place }
+import ./panels { Panel, Place }
 import ./report
 import ./ruler { Ruler, margin, page_width, small }
 import ./svg { Block, Font }
@@ -13,74 +15,90 @@ fn line_of_text(words: Str, font: Font) -> Block {
   Block { height: font.size + 8, shapes: [svg.text(margin, font.size / 2, words, font)] }
 }
 
-// Holds the learners and exercises that have no measure. It isn't drawn if it's empty.
-fn shelf(
-  heading: Str,
-  exercises: [Exercise],
-  learners: Int,
-  what_they_did: Str,
-  tallest: Int,
-) -> Block {
+// A strip for the learners and exercises that have no measure.
+table Shelf | place: Place     | heading: Str                       | learners_heading: Str {
+  above     | :everyone_failed | "▲ Beyond the top of the scale"    | "Passed all they tried on the ruler"
+  below     | :everyone_passed | "▼ Beyond the bottom of the scale" | "Failed all they tried on the ruler"
+  aside     | :not_comparable  | "Too little to compare with"       | "Tried nothing on a ruler"
+}
+
+fn Shelf.learners(self, panel: Panel) -> Int {
+  match self {
+    :above => panel.learners.passed_all
+    :below => panel.learners.failed_all
+    :aside => panel.learners.tried_none
+  }
+}
+
+fn Shelf.draw(self, panel: Panel, found: Findings, tallest: Int) -> Block {
+  exercises = panel.exercises.filter(exercise => exercise.place == @place)
+  learners = @learners(panel)
   if exercises.is_empty() and learners == 0 { return Block { height: 0 } }
+
   first_row = 38
   height = first_row + max(exercises.size, 1) * row_height
   var shapes: List<Html> = [
     svg.rect(margin, 0, page_width - 2 * margin, height, :shelf, radius: 8),
-    svg.text(ruler.labels_x, 16, heading, Font { ..small, is_bold: true }),
+    svg.text(ruler.labels_x, 16, @heading, Font { ..small, is_bold: true }),
   ]
   if learners > 0 {
-    shapes.push(svg.text(ruler.bars_x, 16, what_they_did, small, :end))
+    shapes.push(svg.text(ruler.bars_x, 16, @learners_heading, small, :end))
     shapes += ruler.bar(first_row - 9, 18, learners, tallest, :learner_beyond)
   }
 
   for at, exercise in exercises {
-    shapes.push(ruler.label(exercise, first_row + at * row_height))
+    shapes.push(ruler.label(exercise, found, first_row + at * row_height))
   }
 
   Block { height: height + 10, shapes }
 }
 
-fn placed(panel: Panel, place: Place) -> List<Exercise> {
-  panel.exercises.filter(exercise => exercise.place == place)
+table color_of(kind: report.Kind) -> svg.Color {
+  :gap        => :gap_ink
+  :steep_step => :steep
+  :too_early  => :early
 }
 
-fn draw_panel(panel: Panel) -> Block {
-  learners = panel.learners
-  var tallest = max(learners.passed_all, max(learners.failed_all, learners.tried_none))
+fn draw_remark(remark: report.Remark) -> Block {
+  font = Font {}
+  left = margin + 80
+  lines = wrapping.at_spaces(
+    remark.text,
+    F64(page_width - margin - left),
+    line => layout.text_width(line, font.size),
+  )
+  var shapes: List<Html> = [
+    svg.text(margin, 14, remark.kind.title, Font { color: color_of(remark.kind), is_bold: true }),
+  ]
+  for at, line in lines {
+    shapes.push(svg.text(left, 14 + at * row_height, line, font))
+  }
+
+  Block { height: lines.size * row_height + 2, shapes }
+}
+
+fn draw_panel(panel: Panel, jump: Jump) -> Block {
+  found = findings.of(panel, jump)
+  var tallest = Shelf.all.map(shelf => shelf.learners(panel)).max() else panic("there are shelves")
   var middle = Block { height: 0 }
   if panel.has_ruler() {
-    drawing = Ruler(panel)
+    drawing = Ruler(panel, found)
     tallest = max(tallest, drawing.tallest_bar())
     middle = drawing.draw(tallest)
   }
 
-  svg.stack([
-    shelf(
-      "▲ Beyond the top of the scale",
-      placed(panel, :everyone_failed),
-      learners.passed_all,
-      "Passed all that they tried on the ruler",
-      tallest,
-    ),
-    middle,
-    shelf(
-      "▼ Beyond the bottom of the scale",
-      placed(panel, :everyone_passed),
-      learners.failed_all,
-      "Failed all that they tried on the ruler",
-      tallest,
-    ),
-    shelf(
-      "Too little to compare with",
-      placed(panel, :not_comparable),
-      learners.tried_none,
-      "Tried nothing that's on a ruler",
-      tallest,
-    ),
-  ])
+  var blocks = Shelf.all.map(shelf => shelf.draw(panel, found, tallest))
+  blocks.insert(Int(Shelf.below), middle)
+  remarks = report.remarks(panel, found)
+  for remark in remarks { blocks.push(draw_remark(remark)) }
+  if remarks.is_empty() {
+    blocks.push(line_of_text(report.nothing_found(panel), Font {}))
+  }
+
+  svg.stack(blocks)
 }
 
-pub fn draw(all: [Panel], order: Course) -> Text {
+pub fn draw(all: [Panel], order: Course, jump: Jump) -> Text {
   var blocks: List<Block> = [
     Block { height: margin },
     line_of_text(title, Font { size: 24, is_bold: true }),
@@ -102,7 +120,7 @@ pub fn draw(all: [Panel], order: Course) -> Text {
       blocks.push(line_of_text(report.group_heading(all, at), Font { size: 17, is_bold: true }))
     }
 
-    blocks.push(draw_panel(panel))
+    blocks.push(draw_panel(panel, jump))
   }
 
   blocks.push(Block { height: 20 })

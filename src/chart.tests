@@ -3,7 +3,7 @@ import ./samples { csv_of, grid, random_rows }
 
 fn chart_of(book: Gradebook) -> Text {
   order = course.guess(book)
-  draw(panels.of(book, order), order)
+  draw(panels.of(book, order), order, 1)
 }
 
 // What a reader sees, in the order that it's drawn, with a bar after each piece of text.
@@ -25,6 +25,25 @@ test "each group has a ruler of its own, if it has anything to put on one" {
   expect first.count("|logits|") == 1 and first.contains("|A|") and not first.contains("|C|")
   expect second.count("|logits|") == 1 and second.contains("|C|") and not second.contains("|A|")
   expect third.count("|logits|") == 0 and third.contains("|E|")
+}
+
+test "a gap and an early exercise are highlighted" {
+  picture = chart_of(grid("101 101 101 100 001 ".repeat(20) + "010 ".repeat(5)))
+  words = words_in(picture)
+  expect picture.count("<polygon") == 1 and words.contains("|Gap · ")
+  expect words.count("|too early|") == 1 and words.contains("|5 of 105|too early|")
+  expect words.contains("|Steep step|")
+}
+
+test "with few learners, the highlights have question marks" {
+  words = words_in(chart_of(grid("01 01 01 10")))
+  expect words.contains("|Gap? · 1.10 logits · 4 learners|") and words.contains("|too early?|")
+}
+
+test "a gentle course has no highlights" {
+  picture = chart_of(grid("10 10 01"))
+  expect not picture.contains("<polygon") and not picture.contains(svg.Color.early.code)
+  expect words_in(picture).contains("|No gaps")
 }
 
 test "every exercise is named once" (seed: u32) {

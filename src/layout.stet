@@ -4,7 +4,7 @@ import ./panels { Logits }
 
 pub const row_height = 20
 const min_ruler_height = 320
-const min_bin_height = 30
+const min_bin_height = 34
 const max_bins = 40
 
 // A ruler's range, cut into bins that each hold their lower end. `low` and `bin_size` are in

@@ -62,7 +62,7 @@ fn run(options: Options) {
   book = read_gradebook(options.attempts)
   order = if options.course is some(file) { read_course(file, book) } else { course.guess(book) }
   all = panels.of(book, order)
-  picture = chart.draw(all, order)
+  picture = chart.draw(all, order, options.jump)
   io.save_or_print(options.out?.path(), add => add(picture))
   if options.out is not none { io.write_stdout(report.text(all, order, options.jump)) }
 }

@@ -1,5 +1,6 @@
 // Draws one ruler, with its learners on the left and its exercises on the right.
 import markup
+import ./findings { Climb, Confidence, Findings }
 import ./layout { Scale, row_height }
 import ./panels { Exercise, Logits, Measure, Panel }
 import ./report
@@ -13,9 +14,12 @@ const ruler_left = 284
 const ruler_right = 340
 pub const labels_x = 384
 const names_x = 412
-const name_room = 250
-const measures_x = 830
-pub const page_width = 1200
+const name_room = 230
+const tags_x = 646
+const tag_width = 70
+const measures_x = 815
+const passes_x = 925
+pub const page_width = 1280
 
 pub const small = Font { size: 12, color: :muted }
 
@@ -28,27 +32,54 @@ pub fn bar(top: Int, height: Int, count: Int, tallest: Int, color: Color) -> Lis
   ]
 }
 
-pub fn label(exercise: Exercise, y: Int) -> Html {
-  font = Font {}
-  shapes: List<Html> = [
+fn hedged(words: Str, confidence: Confidence) -> Text {
+  if confidence is :sure { words } else { "{words}?" }
+}
+
+pub fn label(exercise: Exercise, found: Findings, y: Int) -> Html {
+  verdict = found.too_early.get(exercise.position)
+  font = if verdict is none { Font {} } else { Font { color: :early, is_bold: true } }
+  var shapes: List<Html> = [
     svg.text(names_x - 8, y, "{exercise.position}", small, :end),
     svg.text(names_x, y, layout.shortened(exercise.name, font.size, name_room), font),
     svg.text(measures_x, y, report.place(exercise), small, :end),
+    svg.text(passes_x, y, report.passes(exercise), small, :end),
   ]
-  svg.with_tooltip("{exercise.name}: {report.passes(exercise)} passed", shapes)
+  if verdict is some(confidence) {
+    tag_font = Font { size: 11, color: :paper, is_bold: true }
+    shapes.push(svg.rect(tags_x, y - 9, tag_width, 17, :early, radius: 8))
+    shapes.push(
+      svg.text(tags_x + tag_width / 2, y, hedged("too early", confidence), tag_font, :middle)
+    )
+  }
+
+  svg.with_tooltip(exercise.name, shapes)
 }
 
 // An exercise that's on the scale.
 data Mark { exercise: Exercise, measure: Measure }
 
-pub type Ruler { scale: Scale, bars: List<Int>, marks: List<Mark> }
+// A line of text beside the ruler.
+type Row = mark(Mark) | gap(Climb)
 
-pub fn Ruler.new(panel: Panel) -> Ruler {
+fn Row.level(self) -> Logits {
+  match self {
+    :mark(mark) => mark.measure.difficulty
+    :gap(gap) => gap.low + gap.rise().div(2, :down)
+  }
+}
+
+pub type Ruler { scale: Scale, bars: List<Int>, marks: List<Mark>, found: Findings }
+
+pub fn Ruler.new(panel: Panel, found: Findings) -> Ruler {
   marks = panel.exercises.filter_map(exercise => exercise.measure()
     .map(measure => Mark { exercise, measure }))
   skills = panel.learners.skills
-  scale = Scale.covering(skills + marks.map(mark => mark.measure.difficulty), marks.size)
-  Ruler { scale, bars: scale.histogram(skills), marks }
+  scale = Scale.covering(
+    skills + marks.map(mark => mark.measure.difficulty),
+    marks.size + found.gaps.size,
+  )
+  Ruler { scale, bars: scale.histogram(skills), marks, found }
 }
 
 pub fn Ruler.tallest_bar(self) -> Int { @bars.max() else panic("a scale has bins") }
@@ -88,17 +119,61 @@ fn Ruler.histogram(self, tallest: Int) -> List<Html> {
   shapes
 }
 
-fn Ruler.labels(self) -> List<Html> {
-  marks = @marks.sorted_by(mark => -mark.measure.difficulty)
-  wanted = marks.map(mark => @scale.y(mark.measure.difficulty))
-  var shapes = List<Html>()
-  for at, y in layout.spread(wanted, row_height / 2, @scale.height() - row_height / 2) {
-    shapes.push(svg.line((ruler_right, wanted[at]), (labels_x - 4, y), :faint))
-    shapes.push(svg.dot((ruler_right, wanted[at]), 4, :ink))
-    shapes.push(label(marks[at].exercise, y))
+// Shades a gap across the page. Among the labels it narrows to the room from `top` to `bottom`, so
+// that no name seems to be inside it.
+fn Ruler.band(self, gap: Climb, top: Int, bottom: Int) -> Html {
+  upper = band_edge(@scale.y(gap.high), top)
+  lower = band_edge(@scale.y(gap.low), bottom)
+  svg.polygon(upper + lower.reversed(), :gap)
+}
+
+fn band_edge(y: Int, among_labels: Int) -> List<svg.Point> {
+  [
+    (margin, y),
+    (ruler_right, y),
+    (labels_x - 4, among_labels),
+    (passes_x + 4, among_labels),
+    (passes_x + 30, y),
+    (page_width - margin, y),
+  ]
+}
+
+// The gaps' bands, the stick and the labels, from back to front.
+fn Ruler.labeled_stick(self) -> List<Html> {
+  // Gaps come first, since the narrowest is level with the exercise below it.
+  var rows = @found.gaps.map(gap => Row.gap(gap)) + @marks.map(mark => Row.mark(mark))
+  rows.sort_by(row => -row.level())
+  half = row_height / 2
+  wanted = rows.map(row => @scale.y(row.level()))
+  placed = layout.spread(wanted, half, @scale.height() - half)
+
+  var bands = List<Html>(), labels = List<Html>()
+  for at, y in placed {
+    match rows[at] {
+      :mark(mark) => {
+        is_early = @found.too_early.has(mark.exercise.position)
+        labels.push(
+          svg.line(
+            (ruler_right, wanted[at]),
+            (labels_x - 4, y),
+            if is_early { :early } else { :faint },
+          )
+        )
+        labels.push(svg.dot((ruler_right, wanted[at]), 4, if is_early { :early } else { :ink }))
+        labels.push(label(mark.exercise, @found, y))
+      }
+      :gap(gap) => {
+        top = @scale.y(gap.high).clamp(placed[at - 1] + half, y - half)
+        bottom = @scale.y(gap.low).clamp(y + half, placed[at + 1] - half)
+        bands.push(@band(gap, top, bottom))
+        caption =
+          "{hedged("Gap", gap.confidence)} · {gap.rise()} logits · {report.learners(gap.learners)}"
+        labels.push(svg.text(names_x, y, caption, Font { color: :gap_ink, is_bold: true }))
+      }
+    }
   }
 
-  shapes
+  bands + @stick() + labels
 }
 
 fn headings() -> Block {
@@ -109,13 +184,14 @@ fn headings() -> Block {
       svg.text(bars_x, 12, "Learners, by skill", font, :end),
       svg.text((ruler_left + ruler_right) / 2, 12, "logits", small, :middle),
       svg.text(labels_x, 12, "Exercises, by difficulty", font),
-      svg.text(measures_x, 12, "with 95% margin", small, :end),
+      svg.text(measures_x, 12, "± 95% margin", small, :end),
+      svg.text(passes_x, 12, "passed", small, :end),
     ],
   }
 }
 
 // `tallest` is the number of learners that fills the longest bar.
 pub fn Ruler.draw(self, tallest: Int) -> Block {
-  shapes = @stick() + @histogram(tallest) + @labels()
+  shapes = @labeled_stick() + @histogram(tallest)
   svg.stack([headings(), Block { height: @scale.height() + 10, shapes }])
 }

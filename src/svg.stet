@@ -13,6 +13,10 @@ pub table Color  | code: Str {
   learner_beyond | "#a8cce3"
   wood           | "#f6d98b"
   wood_mark      | "#6b4f12"
+  gap            | "#ece4f9"
+  gap_ink        | "#6a3fb5"
+  early          | "#c62f3e"
+  steep          | "#b85c00"
 }
 
 pub data Font { size: Int = 13, color: Color = :ink, is_bold: Bool = false }
@@ -37,6 +41,11 @@ pub fn line(from: Point, to: Point, color: Color, width: Int = 1) -> Html {
 
 pub fn dot(center: Point, radius: Int, color: Color) -> Html {
   "<circle cx='{center.0}' cy='{center.1}' r='{radius}' fill='{color.code}'/>\n"
+}
+
+pub fn polygon(corners: [Point], color: Color) -> Html {
+  points = corners.map(((x, y)) => "{x},{y}").join(" ")
+  "<polygon points='{points}' fill='{color.code}'/>\n"
 }
 
 pub fn with_tooltip(tip: Str, shapes: List<Html>) -> Html {
