@@ -57,3 +57,9 @@ test "a name can't break the markup" {
   expect picture.contains("&lt;script&gt;&amp;\u{fffd}x")
   expect not picture.contains("<script")
 }
+
+test "a steep step is a thick line on the climb" {
+  steep_line = "stroke='{svg.Color.steep.code}'"
+  expect chart_of(grid("10 10 10 01")).count(steep_line) == 1
+  expect chart_of(grid("01 01 01 10")).count(steep_line) == 0
+}

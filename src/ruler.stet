@@ -1,4 +1,4 @@
-// Draws one ruler, with its learners on the left and its exercises on the right.
+// Draws one ruler, with its learners on the left, and its exercises and their order on the right.
 import markup
 import ./findings { Climb, Confidence, Findings }
 import ./layout { Scale, row_height }
@@ -19,6 +19,8 @@ const tags_x = 646
 const tag_width = 70
 const measures_x = 815
 const passes_x = 925
+const path_left = 965
+const path_width = 275
 pub const page_width = 1280
 
 pub const small = Font { size: 12, color: :muted }
@@ -176,6 +178,50 @@ fn Ruler.labeled_stick(self) -> List<Html> {
   bands + @stick() + labels
 }
 
+fn Ruler.path_point(self, at: Size) -> svg.Point {
+  (path_left + at * path_width / (@marks.size - 1), @scale.y(@marks[at].measure.difficulty))
+}
+
+// The exercises in the course's order, on the same scale, so that a steep step looks steep.
+fn Ruler.path(self) -> List<Html> {
+  has_room_for_numbers = @marks.size <= 20
+  var lines = List<Html>(), dots = List<Html>(), numbered = List<Html>()
+  for at, mark in @marks {
+    point = @path_point(at)
+    position = mark.exercise.position
+    is_steep = @found.steep_steps.any(step => step.to.position == position)
+    if at > 0 {
+      from = @path_point(at - 1)
+      lines.push(
+        if is_steep { svg.line(from, point, :steep, 4) } else { svg.line(from, point, :faint, 2) }
+      )
+    }
+
+    color: Color = if @found.too_early.has(position) {
+      :early
+    } else if is_steep {
+      :steep
+    } else {
+      :ink
+    }
+
+    if has_room_for_numbers or color != :ink {
+      number = svg.text(
+        point.0,
+        point.1,
+        "{position}",
+        Font { size: 10, color: :paper, is_bold: true },
+        :middle,
+      )
+      numbered.push(svg.with_tooltip(mark.exercise.name, [svg.dot(point, 9, color), number]))
+    } else {
+      dots.push(svg.with_tooltip(mark.exercise.name, [svg.dot(point, 3, color)]))
+    }
+  }
+
+  lines + dots + numbered
+}
+
 fn headings() -> Block {
   font = Font { is_bold: true }
   Block {
@@ -186,12 +232,13 @@ fn headings() -> Block {
       svg.text(labels_x, 12, "Exercises, by difficulty", font),
       svg.text(measures_x, 12, "± 95% margin", small, :end),
       svg.text(passes_x, 12, "passed", small, :end),
+      svg.text(path_left - 9, 12, "The climb, in the course's order →", font),
     ],
   }
 }
 
 // `tallest` is the number of learners that fills the longest bar.
 pub fn Ruler.draw(self, tallest: Int) -> Block {
-  shapes = @labeled_stick() + @histogram(tallest)
+  shapes = @labeled_stick() + @histogram(tallest) + @path()
   svg.stack([headings(), Block { height: @scale.height() + 10, shapes }])
 }
