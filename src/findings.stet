@@ -109,7 +109,7 @@ fn climb(panel: Panel, from: Exercise, to: Exercise) -> Climb {
 
 pub data Findings {
   gaps: List<Climb> = [],
-  // Each leads to an exercise that's a jump harder than all before it, from the hardest of those.
+  // Each rises by a jump from the hardest exercise so far, not counting those that came too early.
   steep_steps: List<Climb> = [],
   // The keys are positions in the course.
   too_early: Map<Size, Confidence> = Map(),
@@ -130,16 +130,15 @@ pub fn of(panel: Panel, jump: Jump) -> Findings {
     found.gaps.push(climb(panel, first_with(panel, gap.low), first_with(panel, gap.high)))
   }
 
+  var hardest: Exercise? = none
   for at, exercise in panel.exercises {
-    if too_early(exercise, measures(panel.exercises[at + 1..]), jump) is some(verdict) {
-      found.too_early[exercise.position] = verdict
-    }
+    verdict = too_early(exercise, measures(panel.exercises[at + 1..]), jump)
+    if verdict is some(how_sure) { found.too_early[exercise.position] = how_sure }
+    if exercise.measure() is none { continue }
 
-    measure = exercise.measure() else continue
-    hardest = measures(panel.exercises[..at]).map(earlier => earlier.difficulty).max() else continue
-    if measure.difficulty - hardest >= jump {
-      found.steep_steps.push(climb(panel, first_with(panel, hardest), exercise))
-    }
+    step = climb(panel, hardest else exercise, exercise)
+    if step.rise() >= jump { found.steep_steps.push(step) }
+    if step.rise() >= 0 and verdict is none { hardest = exercise }
   }
 
   found

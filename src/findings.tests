@@ -38,6 +38,10 @@ test "a spike is too early, even if the course later climbs past it" {
   expect early_in([0, 1.39, 0.2, 0.3, 0.4, 1, 1.5, 2, 2.5, 3, 3.5]).is_empty()
 }
 
+test "a spike doesn't hide a later steep step" {
+  expect ends(of(course_of([0, 2, 0.1, 0.2, 0.3, 2, 2.1]), 1).steep_steps) == [(1, 2), (5, 6)]
+}
+
 test "one breather blames nothing, and coming back from it isn't steep" {
   found = of(course_of([2, 2, 2, 0, 2]), 1)
   expect found.too_early.is_empty() and found.steep_steps.is_empty()

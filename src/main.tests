@@ -52,7 +52,7 @@ test "the report has each exercise and each finding" with scenarios {
       2  Loops     +0.55 ±1.15  1 of 4
 
       Gap: 1.10 logits between "Print" and "Loops", with 4 learners in it. This could be chance.
-      Steep step: "Loops" is 1.10 logits above every earlier exercise on the ruler. This could be chance.
+      Steep step: "Loops" is 1.10 logits up from "Print". This could be chance.
 
       """
   })

@@ -87,8 +87,7 @@ pub fn remarks(panel: Panel, found: Findings) -> List<Remark> {
   }
 
   for step in found.steep_steps {
-    text =
-      "{quoted(step.to.name)} is {step.rise()} logits above every earlier exercise on the ruler"
+    text = "{quoted(step.to.name)} is {step.rise()} logits up from {quoted(step.from.name)}"
     all.push(remark(:steep_step, text, step.confidence))
   }
 

@@ -189,17 +189,17 @@ fn Ruler.path(self) -> List<Html> {
   for at, mark in @marks {
     point = @path_point(at)
     position = mark.exercise.position
-    is_steep = @found.steep_steps.any(step => step.to.position == position)
-    if at > 0 {
-      from = @path_point(at - 1)
-      lines.push(
-        if is_steep { svg.line(from, point, :steep, 4) } else { svg.line(from, point, :faint, 2) }
-      )
+    if at > 0 { lines.push(svg.line(@path_point(at - 1), point, :faint, 2)) }
+    steep_step = @found.steep_steps.first_where(step => step.to.position == position)
+    if steep_step is some(step) {
+      from = @marks.find_where(other => other.exercise.position == step.from.position)
+        else panic("a step starts on the ruler")
+      lines.push(svg.line(@path_point(from), point, :steep, 4))
     }
 
     color: Color = if @found.too_early.has(position) {
       :early
-    } else if is_steep {
+    } else if steep_step is not none {
       :steep
     } else {
       :ink
