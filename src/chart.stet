@@ -4,7 +4,7 @@ import unicode/wrapping
 import ./course { Course }
 import ./findings { Findings, Jump }
 import ./layout { row_height }
-import ./panels { Panel, Place }
+import ./panels { Beyond, Panel }
 import ./report
 import ./ruler { Ruler, margin, page_width, small }
 import ./svg { Block, Font }
@@ -16,10 +16,10 @@ fn line_of_text(words: Str, font: Font) -> Block {
 }
 
 // A strip for the learners and exercises that have no measure.
-table Shelf | place: Place     | heading: Str                       | learners_heading: Str {
-  above     | :everyone_failed | "▲ Beyond the top of the scale"    | "Passed all they tried on the ruler"
-  below     | :everyone_passed | "▼ Beyond the bottom of the scale" | "Failed all they tried on the ruler"
-  aside     | :not_comparable  | "Too little to compare with"       | "Tried nothing on a ruler"
+table Shelf | beyond: Beyond | heading: Str                       | learners_heading: Str {
+  above     | :top           | "▲ Beyond the top of the scale"    | "Passed all they tried on the ruler"
+  below     | :bottom        | "▼ Beyond the bottom of the scale" | "Failed all they tried on the ruler"
+  aside     | :unknown       | "Too little to compare with"       | "Tried nothing on a ruler"
 }
 
 fn Shelf.learners(self, panel: Panel) -> Int {
@@ -31,7 +31,7 @@ fn Shelf.learners(self, panel: Panel) -> Int {
 }
 
 fn Shelf.draw(self, panel: Panel, found: Findings, tallest: Int) -> Block {
-  exercises = panel.exercises.filter(exercise => exercise.place == @place)
+  exercises = panel.exercises.filter(exercise => exercise.beyond() == @beyond)
   learners = @learners(panel)
   if exercises.is_empty() and learners == 0 { return Block { height: 0 } }
 

@@ -61,7 +61,8 @@ fn harder_than(exercise: Exercise, other: Measure, jump: Jump) -> Confidence? {
     :on_scale(measure) if measure.difficulty - other.difficulty >= jump =>
       confidence(other, measure)
     :everyone_failed => if exercise.tries >= sure_fails { :sure } else { :tentative }
-    :on_scale(_) | :everyone_passed | :not_comparable => none
+    :unmeasured(:top) => :tentative
+    :on_scale(_) | :everyone_passed | :unmeasured(_) => none
   }
 }
 

@@ -60,3 +60,9 @@ test "an exercise that everyone failed is too early, unless nothing on the ruler
   expect too_early(Exercise("", 1, [false; 9], none), later, 1) == :tentative
   expect too_early(Exercise("", 1, [false; 10], none), [], 1) is none
 }
+
+test "so may be one that only perfect learners passed" {
+  later = [Measure { difficulty: 5, margin: 1 }]
+  expect too_early(Exercise("", 1, [true, false], none, :top), later, 1) == :tentative
+  expect too_early(Exercise("", 1, [true, false], none, each(:bottom, :unknown)), later, 1) is none
+}

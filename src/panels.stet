@@ -11,11 +11,15 @@ pub type Logits = Decimal(2)
 // The margin is two standard errors, which covers the true difficulty about 95 times in 100.
 pub data Measure { difficulty: Logits, margin: Logits }
 
+// Which end of the ruler something is beyond.
+pub type Beyond = top | bottom | unknown
+
 pub type Place =
   | on_scale(Measure)
   | everyone_passed
   | everyone_failed
-  | not_comparable  // Its results are mixed, but don't tie it to another exercise from both sides.
+  // Its results are mixed, but the ruler's own learners all did the same, or didn't try it.
+  | unmeasured(Beyond)
 
 pub type Exercise {
   pub name: Text,
@@ -29,7 +33,13 @@ pub type Exercise {
   // No difficulty is invented: it takes someone who passed and someone who failed.
   claim if @place is :on_scale(_) { 0 < @passes < @tries }
 
-pub fn Exercise.new(name: Str, position: Size, results: [Bool], measure: Measure?) -> Exercise {
+pub fn Exercise.new(
+  name: Str,
+  position: Size,
+  results: [Bool],
+  measure: Measure?,
+  beyond: Beyond = :unknown,
+) -> Exercise {
   require results.size > 0
   claim result.tries == results.size and result.passes == results.count(passed => passed)
   claim if 0 < result.passes < result.tries { result.measure() == measure }
@@ -42,7 +52,7 @@ pub fn Exercise.new(name: Str, position: Size, results: [Bool], measure: Measure
   } else if measure is some(known) {
     :on_scale(known)
   } else {
-    :not_comparable
+    :unmeasured(beyond)
   }
 
   Exercise { name, position, passes, tries: results.size, place }
@@ -50,6 +60,19 @@ pub fn Exercise.new(name: Str, position: Size, results: [Bool], measure: Measure
 
 pub fn Exercise.measure(self) -> Measure? {
   if @place is :on_scale(measure) { measure } else { none }
+}
+
+pub fn Exercise.beyond(self) -> Beyond? {
+  claim (result is none) == (@measure() is not none)
+  claim if @passes == 0 { result == :top }
+  claim if @passes == @tries { result == :bottom }
+
+  match @place {
+    :on_scale(_) => none
+    :everyone_passed => :bottom
+    :everyone_failed => :top
+    :unmeasured(beyond) => beyond
+  }
 }
 
 // Like an exercise, a learner with no fail or no pass on the ruler has no finite measure.
@@ -99,6 +122,13 @@ fn place_learners(group: Group, fitted: fit.Fit, by_learner: Map<Size, List<Atte
   learners
 }
 
+// If the ruler's learners differed over an exercise, it would be in the core, so one of them tells
+// all.
+fn which_end(attempts: [Attempt], fitted: fit.Fit) -> Beyond {
+  telling = attempts.first_where(attempt => fitted.skills.has(attempt.learner)) else return :unknown
+  if telling.passed { :bottom } else { :top }
+}
+
 // Fits each group by itself. The panels are in the order of their first exercises.
 pub fn of(book: Gradebook, order: Course) -> List<Panel> {
   by_exercise = book.attempts.group_by(attempt => attempt.exercise)
@@ -112,6 +142,7 @@ pub fn of(book: Gradebook, order: Course) -> List<Panel> {
         order.positions[exercise],
         by_exercise[exercise].map(attempt => attempt.passed),
         fitted.exercises.get(exercise).map(estimate => to_measure(estimate)),
+        which_end(by_exercise[exercise], fitted),
       )
     )
     exercises.sort_by(exercise => exercise.position)

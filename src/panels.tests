@@ -14,8 +14,10 @@ test "what everyone passed or failed is beyond the scale, and moves nothing on i
     == Learners { skills: [0.0, 0.0, 0.0, 0.0], passed_all: 1, failed_all: 1, tried_none: 1 }
 }
 
-test "an exercise that only a perfect learner passed gets no difficulty" {
-  expect panels_of(grid("100 010 111"))[0].exercises[2].place == :not_comparable
+test "an exercise that only a perfect learner passed is beyond the top, with no difficulty" {
+  expect panels_of(grid("100 010 111"))[0].exercises[2].place == :unmeasured(:top)
+  expect panels_of(grid("101 011 000"))[0].exercises[2].place == :unmeasured(:bottom)
+  expect panels_of(grid("10. 01. 111 000"))[0].exercises[2].place == :unmeasured(:unknown)
 }
 
 test "one learner is too few for a scale" {

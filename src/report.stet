@@ -49,7 +49,9 @@ pub fn place(exercise: Exercise) -> Text {
     :on_scale(measure) => "{signed(measure.difficulty)} ±{measure.margin}"
     :everyone_passed => "everyone passed"
     :everyone_failed => "everyone failed"
-    :not_comparable => "can't be placed"
+    :unmeasured(:top) => "too hard to place"
+    :unmeasured(:bottom) => "too easy to place"
+    :unmeasured(:unknown) => "can't be placed"
   }
 }
 
