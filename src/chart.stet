@@ -54,9 +54,9 @@ fn Shelf.draw(self, panel: Panel, found: Findings, tallest: Int) -> Block {
 }
 
 table color_of(kind: report.Kind) -> svg.Color {
-  :gap        => :gap_ink
-  :steep_step => :steep
-  :too_early  => :early
+  :cliff or :gap => :gap_ink
+  :steep_step    => :steep
+  :too_early     => :early
 }
 
 fn draw_remark(remark: report.Remark) -> Block {

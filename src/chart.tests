@@ -9,7 +9,10 @@ fn chart_of(book: Gradebook) -> Text {
 // What a reader sees, in the order that it's drawn, with a bar after each piece of text.
 fn words_in(picture: Str) -> Text {
   texts = picture.lines().filter_map(line => line.strip_suffix("</text>"))
-  "|" + texts.map(line => "{line.cut_last('>').1 else panic("there's a tag")}|").join("")
+  "|" + texts
+    .map(line => "{line.cut_last('>').1 else panic("there's a tag")}|")
+    .join("")
+    .replace("&#39;", "'")
 }
 
 test "what everyone passed or failed is beyond the scale, with no number" {
@@ -62,4 +65,9 @@ test "a steep step is a thick line on the climb" {
   steep_line = "stroke='{svg.Color.steep.code}'"
   expect chart_of(grid("10 10 10 01")).count(steep_line) == 1
   expect chart_of(grid("01 01 01 10")).count(steep_line) == 0
+}
+
+test "a cliff is reported under the harder ruler" {
+  words = words_in(chart_of(grid("1000 0100 1110 1101")))
+  expect words.cut_text("|Group 2 of 2").1?.contains("|Cliff|This ruler is above group 1's") == true
 }

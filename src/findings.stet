@@ -39,7 +39,7 @@ pub fn gaps(difficulties: [Logits], jump: Jump) -> List<Gap> {
 }
 
 // How many of the exercises that follow it on the ruler an exercise is compared with.
-pub const lookahead = 5
+const lookahead = 5
 
 // If ten learners all failed, the true pass rate is very unlikely to be above a quarter or so.
 const sure_fails = 10
@@ -47,7 +47,12 @@ const sure_fails = 10
 // A finding is tentative if chance could explain it.
 pub type Confidence = sure | tentative
 
-pub fn confidence(easier: Measure, harder: Measure) -> Confidence {
+// How sure it is that something is hard, when these learners all failed it.
+pub fn when_all_failed(learners: Int) -> Confidence {
+  if learners >= sure_fails { :sure } else { :tentative }
+}
+
+fn confidence(easier: Measure, harder: Measure) -> Confidence {
   if easier.difficulty + easier.margin < harder.difficulty - harder.margin {
     :sure
   } else {
@@ -60,7 +65,7 @@ fn harder_than(exercise: Exercise, other: Measure, jump: Jump) -> Confidence? {
   match exercise.place {
     :on_scale(measure) if measure.difficulty - other.difficulty >= jump =>
       confidence(other, measure)
-    :everyone_failed => if exercise.tries >= sure_fails { :sure } else { :tentative }
+    :everyone_failed => when_all_failed(exercise.tries)
     :unmeasured(:top) => :tentative
     :on_scale(_) | :everyone_passed | :unmeasured(_) => none
   }

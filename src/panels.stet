@@ -85,8 +85,12 @@ pub data Learners {
 
 pub fn Learners.count(self) -> Int { @skills.size + @passed_all + @failed_all + @tried_none }
 
+// Another panel's ruler, which is easier by an amount that can't be measured: some learners passed
+// an exercise there and failed one here, and nobody did the reverse.
+pub data Cliff { easier_panel: Size, learners: Int }
+
 // The exercises are in the course's order.
-pub data Panel { exercises: List<Exercise>, learners: Learners }
+pub data Panel { exercises: List<Exercise>, learners: Learners, cliffs: List<Cliff> = [] }
 
 pub fn Panel.has_ruler(self) -> Bool { @exercises.any(exercise => exercise.place is :on_scale(_)) }
 
@@ -129,13 +133,45 @@ fn which_end(attempts: [Attempt], fitted: fit.Fit) -> Beyond {
   if telling.passed { :bottom } else { :top }
 }
 
+// `rulers` gives the panel of each exercise that has a measure.
+fn add_cliffs(
+  edit panels: List<Panel>,
+  rulers: Map<Size, Size>,
+  by_learner: Map<Size, List<Attempt>>,
+) {
+  var crossings = Map<(Size, Size), Int>()
+  for _, attempts in by_learner {
+    var passed_on = Set<Size>(), failed_on = Set<Size>()
+    for attempt in attempts {
+      panel = rulers.get(attempt.exercise) else continue
+      if attempt.passed { passed_on.add(panel) } else { failed_on.add(panel) }
+    }
+
+    for easier in passed_on {
+      for harder in failed_on {
+        if easier != harder { crossings.increment((easier, harder)) }
+      }
+    }
+  }
+
+  for (easier, harder), learners in crossings {
+    panels[harder].cliffs.push(Cliff { easier_panel: easier, learners })
+  }
+}
+
+fn first_position(group: Group, order: Course) -> Size {
+  group.exercises.map(exercise => order.positions[exercise]).min()
+    else panic("every learner tried something")
+}
+
 // Fits each group by itself. The panels are in the order of their first exercises.
 pub fn of(book: Gradebook, order: Course) -> List<Panel> {
   by_exercise = book.attempts.group_by(attempt => attempt.exercise)
   by_learner = book.attempts.group_by(attempt => attempt.learner)
-  var panels = List<Panel>()
-  for group in groups.split(book) {
+  var panels = List<Panel>(), rulers = Map<Size, Size>()
+  for group in groups.split(book).sorted_by(group => first_position(group, order)) {
     fitted = fit.of(group.core)
+    for exercise, _ in fitted.exercises { rulers[exercise] = panels.size }
     var exercises = group.exercises.map(
       exercise => Exercise(
         book.exercises[exercise],
@@ -149,5 +185,6 @@ pub fn of(book: Gradebook, order: Course) -> List<Panel> {
     panels.push(Panel { exercises, learners: place_learners(group, fitted, by_learner) })
   }
 
-  panels.sorted_by(panel => panel.exercises[0].position)
+  add_cliffs(edit panels, rulers, by_learner)
+  panels
 }

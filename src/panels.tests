@@ -20,6 +20,12 @@ test "an exercise that only a perfect learner passed is beyond the top, with no 
   expect panels_of(grid("10. 01. 111 000"))[0].exercises[2].place == :unmeasured(:unknown)
 }
 
+test "a jump that splits a course in two is a cliff" {
+  [easy, hard] = panels_of(grid("1000 0100 1100 1110 1101 1111")) else panic("two groups")
+  expect easy.cliffs.is_empty()
+  expect hard.cliffs == [Cliff { easier_panel: 0, learners: 5 }]
+}
+
 test "one learner is too few for a scale" {
   [panel] = panels_of(grid("101")) else panic("one group")
   expect panel.exercises.all(exercise => exercise.measure() is none)

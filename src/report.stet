@@ -60,6 +60,7 @@ pub fn passes(exercise: Exercise) -> Text {
 }
 
 pub table Kind | title: Str {
+  cliff        | "Cliff"
   gap          | "Gap"
   steep_step   | "Steep step"
   too_early    | "Too early"
@@ -77,6 +78,13 @@ fn remark(kind: Kind, text: Str, confidence: Confidence) -> Remark {
 // A sentence for each finding.
 pub fn remarks(panel: Panel, found: Findings) -> List<Remark> {
   var all = List<Remark>()
+  for cliff in panel.cliffs {
+    text =
+      "This ruler is above group {cliff.easier_panel + 1}'s, by an amount that can't be measured"
+    evidence = "{learners(cliff.learners)} passed there and failed here, and nobody did the reverse"
+    all.push(remark(:cliff, "{text}: {evidence}", findings.when_all_failed(cliff.learners)))
+  }
+
   for gap in found.gaps {
     ends = "{quoted(gap.from.name)} and {quoted(gap.to.name)}"
     all.push(
