@@ -61,6 +61,28 @@ test "true difficulties are found, though the hardest exercise has the better pa
   }
 }
 
+// Quitting because of a fail is outside the model, and README.md says what it does to the ruler.
+test "if learners quit after a fail, the ruler stretches a little and keeps its order" {
+  var rng = random.new(1), rows = ""
+  for _ in 0..20_000 {
+    skill = 1.5 * rng.normal()
+    for at in 0..12 {
+      passed = rng.chance(1.0 / (1.0 + (0.4 * F64(at) - 2.2 - skill).exp()))
+      rows += if passed { "1" } else { "0" }
+      if not passed and rng.chance(0.1) { break }
+    }
+
+    rows += " "
+  }
+
+  fit = of(groups.split(grid("111111111111 {rows}"))[0].core)
+  for at in 1..12 {
+    expect fit.exercises[at - 1].difficulty < fit.exercises[at].difficulty
+  }
+
+  expect 1.0 < (fit.exercises[11].difficulty - fit.exercises[0].difficulty) / 4.4 < 1.15
+}
+
 test "the truth is within two standard errors about 95 times in 100" {
   var hits = 0
   for seed in 0..125 {

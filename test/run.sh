@@ -22,6 +22,23 @@ printf 'learner,exercise,passed\na,Print,1\na,Loops,0\nb,Print,0\nb,Loops,1\n' >
 expect_exit 0 "$PROGRAM" in.csv
 expect_text out '4 first attempts'
 
+# A large school: 10,000 learners try 100 exercises, of which the 30th is far too hard.
+awk 'BEGIN {
+  srand(1)
+  print "learner,exercise,passed"
+  for (learner = 1; learner <= 10000; learner++) {
+    skill = 6 * rand() - 3
+    for (task = 1; task <= 100; task++) {
+      difficulty = task == 30 ? 1.5 : task / 25 - 2
+      print learner ",Task " task "," (rand() < 1 / (1 + exp(difficulty - skill)))
+    }
+  }
+}' > large.csv
+expect_exit 0 "$PROGRAM" large.csv --out large.svg
+expect_text out '1,000,000 first attempts'
+expect_text out 'Too early: "Task 30"'
+[ "$(grep -c '>too early<' large.svg)" = 1 ]
+
 expect_exit 2 "$PROGRAM" missing
 expect_text err 'no such file or folder'
 
