@@ -5,6 +5,8 @@
   which takes a learner from an even chance to 27%.
 - The spec doesn't say where the course's order comes from. It's taken from the order in which
   learners met the exercises, unless the teacher gives a list.
+- Learners who quit because they've just failed are outside the Rasch model, and stretch the ruler
+  (README.md says how much). Nothing corrects for that. Should it?
 
 ## Rules that always hold
 1. Only a learner's first attempt at an exercise counts. Retrying changes nothing.
@@ -14,3 +16,18 @@
 5. Every gap, steep step and exercise that comes too early is highlighted, and nothing else is.
 6. Every exercise that was tried is named, and no name on a ruler covers another.
 7. No learner's id appears in anything that the command prints or saves.
+
+## Other rules
+- Names are trimmed, and then have to match exactly: "loops" and "Loops" are two exercises.
+- A bad row stops the command, with its line number. No row is skipped.
+- A time with no zone is UTC. One file can't mix dates and numbers as its times.
+- A course list has to name each tried exercise once. Untried ones keep their numbers, but aren't shown.
+- An exercise that everyone passed, or everyone failed, doesn't link two groups. It's shown once,
+  with the ruler that has most of its learners.
+- Learners who passed or failed all that they tried on a ruler are counted beyond it, with no skill.
+- A finding with no margin to go by "could be chance" if fewer than ten learners are behind it. One
+  about an exercise that's "too hard to place" always could.
+- A long name is cut short beside the ruler, and is whole in its tooltip.
+- `--out` refuses to replace a file that's named as an input.
+- The exit code is 1 for input that can't be used, and 2 for a wrong option or a file that can't be
+  read or written.
