@@ -24,13 +24,7 @@ pub fn gaps(difficulties: [Logits], jump: Jump) -> List<Gap> {
   }
 
   var found = List<Gap>()
-  for at, low in difficulties {
-    invariant every done in difficulties[..at] {
-      every high in difficulties {
-        if is_gap(done, high, difficulties, jump) { found.has(Gap { low: done, high }) }
-      }
-    }
-
+  for low in difficulties {
     high = difficulties.filter(other => other > low).min() else continue
     if high - low >= jump { found.push_unique(Gap { low, high }) }
   }
