@@ -10,20 +10,28 @@ spec fn is_same_pair(a: Attempt, b: Attempt) -> Bool {
   a.learner == b.learner and a.exercise == b.exercise
 }
 
+// Whether no learner has two attempts at one exercise.
+pub spec fn has_no_retry(attempts: [Attempt]) -> Bool {
+  every i in 0..attempts.size {
+    every j in 0..i { not is_same_pair(attempts[i], attempts[j]) }
+  }
+}
+
+// Whether `counted` has an attempt by the same learner at the same exercise, and no later.
+pub spec fn is_covered(attempt: Attempt, counted: [Attempt]) -> Bool {
+  any kept in counted { is_same_pair(kept, attempt) and kept.when <= attempt.when }
+}
+
 // Returns each learner's first attempt at each exercise.
 pub fn firsts(attempts: [Attempt]) -> List<Attempt> {
   // Nothing is made up.
   claim every kept in result { attempts.has(kept) }
 
   // Whatever was tried is counted, and never by a later attempt.
-  claim every attempt in attempts {
-    any kept in result { is_same_pair(kept, attempt) and kept.when <= attempt.when }
-  }
+  claim every attempt in attempts { is_covered(attempt, result) }
 
   // Nobody is counted twice at one exercise.
-  claim every i in 0..result.size {
-    every j in 0..i { not is_same_pair(result[i], result[j]) }
-  }
+  claim has_no_retry(result)
 
   var earliest = Map<(Size, Size), Attempt>()
   for at, attempt in attempts {

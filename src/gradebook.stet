@@ -5,7 +5,33 @@ import unicode
 import ./attempts { Attempt }
 
 // First attempts, with the exercises' names in the order of their numbers.
-pub data Gradebook { exercises: List<Text>, learner_count: Size, attempts: List<Attempt> }
+pub type Gradebook {
+  pub readonly exercises: List<Text>,
+  pub readonly learner_count: Size,
+  pub readonly attempts: List<Attempt>,
+}
+  // Nobody is counted twice at one exercise.
+  claim attempts.has_no_retry(@attempts)
+  // Each attempt is by one of its learners, at one of its exercises.
+  claim every attempt in @attempts {
+    attempt.learner < @learner_count and attempt.exercise < @exercises.size
+  }
+  // No two exercises have the same name.
+  claim @exercises.all_distinct(name => name)
+
+// Keeps the first attempts among `all`.
+pub fn Gradebook.new(take exercises: List<Text>, learner_count: Size, all: [Attempt]) -> Gradebook {
+  proved require exercises.all_distinct(name => name)
+  proved require every attempt in all {
+    attempt.learner < learner_count and attempt.exercise < exercises.size
+  }
+
+  claim result.exercises == old exercises and result.learner_count == learner_count
+  claim every kept in result.attempts { all.has(kept) }
+  claim every attempt in all { attempts.is_covered(attempt, result.attempts) }
+
+  Gradebook { exercises, learner_count, attempts: attempts.firsts(all) }
+}
 
 // No message quotes a cell, since in a damaged row any cell could be a learner's id.
 pub table Mistake | message: Str {
@@ -50,16 +76,23 @@ fn Times.read(edit self, cell: Str) -> Int {
 }
 
 // Numbers names from 0, in the order in which they're first seen.
-fn number_of(edit numbers: Map<Text, Size>, name: Str) -> Size {
-  next = numbers.size
-  numbers.get_or_insert(name, next)
+type Numbering { numbers: Map<Text, Size> = Map() }
+  claim every at, entry in @numbers.entry_list() { entry.value == at }
+
+fn Numbering.number_of(edit self, name: Str) -> Size {
+  // The number leads back to the name, and earlier names keep theirs.
+  claim result < @numbers.size and @numbers.keys()[result] == name
+  claim (old @numbers).keys().is_prefix_of(@numbers.keys())
+
+  next = @numbers.size
+  @numbers.get_or_insert(name, next)
 }
 
 fn cell(row: csv.Reader, column: Str) -> Str? { unicode.trim(try row.get(column)) }
 
 type Parser {
-  learners: Map<Text, Size> = Map(),
-  exercises: Map<Text, Size> = Map(),
+  learners: Numbering = Numbering {},
+  exercises: Numbering = Numbering {},
   times: Times = Times {},
 }
 
@@ -76,14 +109,29 @@ fn Parser.read_row(edit self, row: csv.Reader) -> Attempt {
   if cell(row, "attempt") is some(text) { number = text.to_int() else fail Mistake.bad_attempt }
 
   Attempt {
-    learner: number_of(edit @learners, learner),
-    exercise: number_of(edit @exercises, exercise),
+    learner: @learners.number_of(learner),
+    exercise: @exercises.number_of(exercise),
     passed,
     when: (moment, number, row.line),
   }
 }
 
 pub fn read(text: Str) -> Gradebook {
+  // What counts was read from a row, and no row has an earlier attempt by that learner at that
+  // exercise. Splitting the text into rows, and reading their cells, are only tested.
+  claim if succeeds {
+    every kept in result.attempts {
+      any Parser.read_row returned attempt { attempt == kept }
+    }
+  }
+
+  claim if succeeds {
+    every Parser.read_row returned attempt { attempts.is_covered(attempt, result.attempts) }
+  }
+
+  // A bad row is never skipped.
+  claim if succeeds { Parser.read_row never failed }
+
   var rows = csv.named_reader(text, csv.guess_separator(text))
   rows.rename_columns(name => name.trim().lower_ascii())
   if not ["learner", "exercise", "passed"].all(column => rows.names.has(column)) {
@@ -92,13 +140,21 @@ pub fn read(text: Str) -> Gradebook {
 
   var parser = Parser {}, all = List<Attempt>()
   while rows.next() {
+    invariant every attempt in all {
+      attempt.learner < parser.learners.numbers.size
+        and attempt.exercise < parser.exercises.numbers.size
+    }
+
+    invariant every kept in all {
+      any Parser.read_row returned attempt { attempt == kept }
+    }
+
+    invariant every Parser.read_row returned attempt { all.has(attempt) }
+    invariant Parser.read_row never failed
+
     all.push(parser.read_row(rows) catch mistake { fail Invalid { line: rows.line, mistake } })
   }
 
   if all.is_empty() { fail Invalid { line: 1, mistake: :no_attempts } }
-  Gradebook {
-    exercises: parser.exercises.keys(),
-    learner_count: parser.learners.size,
-    attempts: attempts.firsts(all),
-  }
+  Gradebook(parser.exercises.numbers.keys(), parser.learners.numbers.size, all)
 }

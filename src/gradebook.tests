@@ -1,3 +1,5 @@
+import ./samples { Few, Row }
+
 fn results(text: Str) -> List<Bool> { read(text).attempts.map(attempt => attempt.passed) }
 
 test "columns are found by name, as a spreadsheet writes them" {
@@ -49,3 +51,33 @@ test "a bad row is refused with its line" {
 
 expect read("a,x,1\n") fails Invalid { mistake: :missing_column, .. }
 expect read("learner,exercise,passed\n") fails Invalid { mistake: :no_attempts, .. }
+
+data TimedRow { row: Row, day: Few, number: Few }
+
+test "a row counts just when no row of that learner and exercise is earlier" (rows: [TimedRow]) {
+  if rows.is_empty() { return }
+  var text = "attempt,passed,exercise,time,learner\n"
+  for TimedRow { row, day, number } in rows {
+    text += "{number},{row.passed},Task {row.exercise},2027-01-1{day},kid-{row.learner}\n"
+  }
+
+  book = read(text)
+  expect book.learner_count == Set.of(rows.map(timed => timed.row.learner)).size
+  for at, timed in rows {
+    rivals = List
+      .filled_by(rows.size, other => other)
+      .filter(
+        other => rows[other].row.learner == timed.row.learner
+          and rows[other].row.exercise == timed.row.exercise
+      )
+    is_first = rivals.all(
+      other => (timed.day, timed.number, at) <= (rows[other].day, rows[other].number, other)
+    )
+    counted = book.attempts.filter(attempt => attempt.when.2 == at + 2)
+    expect counted.size == Int(is_first)
+    for attempt in counted {
+      expect book.exercises[attempt.exercise] == "Task {timed.row.exercise}"
+      expect attempt.passed == timed.row.passed
+    }
+  }
+}

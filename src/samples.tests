@@ -16,7 +16,7 @@ pub fn grid(rows: Str) -> Gradebook {
   }
 
   exercises = List.filled_by(learners[0].size, at => "{Char(u8(65 + at))}")
-  Gradebook { exercises, learner_count: learners.size, attempts }
+  Gradebook(exercises, learners.size, attempts)
 }
 
 // There are few learners and exercises, so that generated rows often overlap.
