@@ -20,6 +20,10 @@
 ## Other rules
 - Names are trimmed, and then have to match exactly: "loops" and "Loops" are two exercises.
 - A bad row stops the command, with its line number. No row is skipped.
+- A learner's id or an exercise's name can't have a line break, since stray quotes would otherwise
+  turn whole rows into a name.
+- A line that's repeated in a course list is only quoted if it's a tried exercise's name.
+- Times are compared to the microsecond.
 - A time with no zone is UTC. One file can't mix dates and numbers as its times.
 - A course list has to name each tried exercise once. Untried ones keep their numbers, but aren't shown.
 - An exercise that everyone passed, or everyone failed, doesn't link two groups. It's shown once,

@@ -5,15 +5,24 @@ import ./gradebook { Gradebook }
 // `positions` has each exercise's place in the course, counting from 1.
 pub data Course { positions: List<Size>, is_guessed: Bool }
 
-pub type ListError = repeated(Text) | left_out(Text)
+// Only an exercise's name is quoted. Any other line could hold a learner's id, if it's the wrong
+// file.
+pub type ListError = repeated(Text) | repeated_line(Int) | left_out(Text)
 
 // Reads a teacher's list, which has a name on each line. It may name exercises that nobody tried.
 pub fn from_list(exercises: [Text], list: Str) -> Course {
   var listed = Map<Text, Size>()
-  for line in list.trim_prefix("\u{feff}").lines() {
+  for at, line in list.trim_prefix("\u{feff}").lines() {
     name = unicode.trim(line)
     if name.is_empty() { continue }
-    if listed.has(name) { fail ListError.repeated(name) }
+    if listed.has(name) {
+      fail if exercises.has(name) {
+        ListError.repeated(name)
+      } else {
+        ListError.repeated_line(at + 1)
+      }
+    }
+
     listed[name] = listed.size + 1
   }
 

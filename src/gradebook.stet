@@ -39,6 +39,7 @@ pub table Mistake | message: Str {
   no_attempts     | "there are no attempts below the header"
   blank_learner   | "the learner is blank"
   blank_exercise  | "the exercise is blank"
+  broken_name     | "a name runs over several lines, so check its quotes"
   bad_result      | "passed should be 1 or 0, true or false, yes or no, or pass or fail"
   bad_time        | "the time should be like 2027-01-07 09:30:00, or a whole number"
   mixed_times     | "some times are dates and some are numbers, so they can't be compared"
@@ -102,6 +103,9 @@ fn Parser.read_row(edit self, row: csv.Reader) -> Attempt {
   outcome = cell(row, "passed") else panic("the header was checked")
   if learner.is_empty() { fail Mistake.blank_learner }
   if exercise.is_empty() { fail Mistake.blank_exercise }
+
+  // A pair of stray quotes makes one cell of the rows between them, with their learners' ids.
+  if learner.has('\n') or exercise.has('\n') { fail Mistake.broken_name }
   passed = parse_result(outcome.lower_ascii()) else fail Mistake.bad_result
 
   var moment = 0, number = 0

@@ -44,6 +44,7 @@ fn read_course(file: cli.File, book: gradebook.Gradebook) -> course.Course {
   course.from_list(book.exercises, list) catch e {
     message: Text = match e {
       :repeated(name) => "the course lists {report.quoted(name)} twice"
+      :repeated_line(line) => "line {line} of the course repeats an earlier line"
       :left_out(name) => "the course doesn't list {report.quoted(name)}"
     }
 
