@@ -1,11 +1,11 @@
 // A course with these difficulties, in this order.
 fn course_of(difficulties: [Logits], margin: Logits = 0.2) -> Panel {
-  exercises = List.filled_by(difficulties.size, at => Exercise("", at + 1, [true, false], Measure {
-    difficulty: difficulties[at],
-    margin,
-  }))
+  exercises = List.filled_by(
+    difficulties.size,
+    at => Exercise(at, "", at + 1, [true, false], Measure { difficulty: difficulties[at], margin }),
+  )
 
-  Panel { exercises, learners: panels.Learners { skills: [0.0, 0.5, 0.7, 1.0] } }
+  Panel(exercises, panels.Learners { skills: [0.0, 0.5, 0.7, 1.0] })
 }
 
 fn early_in(difficulties: [Logits]) -> List<Size> {
@@ -56,13 +56,14 @@ test "findings are tentative when margins meet" {
 
 test "an exercise that everyone failed is too early, unless nothing on the ruler follows it" {
   later = [Measure { difficulty: 5, margin: 1 }]
-  expect too_early(Exercise("", 1, [false; 10], none), later, 1) == :sure
-  expect too_early(Exercise("", 1, [false; 9], none), later, 1) == :tentative
-  expect too_early(Exercise("", 1, [false; 10], none), [], 1) is none
+  expect too_early(Exercise(0, "", 1, [false; 10], none), later, 1) == :sure
+  expect too_early(Exercise(0, "", 1, [false; 9], none), later, 1) == :tentative
+  expect too_early(Exercise(0, "", 1, [false; 10], none), [], 1) is none
 }
 
 test "so may be one that only perfect learners passed" {
   later = [Measure { difficulty: 5, margin: 1 }]
-  expect too_early(Exercise("", 1, [true, false], none, :top), later, 1) == :tentative
-  expect too_early(Exercise("", 1, [true, false], none, each(:bottom, :unknown)), later, 1) is none
+  expect too_early(Exercise(0, "", 1, [true, false], none, :top), later, 1) == :tentative
+  expect too_early(Exercise(0, "", 1, [true, false], none, each(:bottom, :unknown)), later, 1)
+    is none
 }

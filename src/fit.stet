@@ -126,6 +126,10 @@ fn Evidence.estimates(self) -> List<Estimate> {
 
 // The attempts have to be a group's core, since only that has a finite fit.
 pub fn of(core: [Attempt]) -> Fit {
+  claim if succeeds {
+    every attempt in core { result.exercises.has(attempt.exercise) }
+  }
+
   var passes = List<Int>(), profiles = Map<Size, Profile>()
   by_exercise = core.group_by(attempt => attempt.exercise)
   for _, attempts in by_exercise {
@@ -143,7 +147,12 @@ pub fn of(core: [Attempt]) -> Fit {
   estimates = Evidence { passes, learners_with }.estimates()
 
   var fit = Fit { exercises: Map(), skills: Map() }
-  for at, exercise in by_exercise.keys() { fit.exercises[exercise] = estimates[at] }
+  for at, exercise in by_exercise.keys() {
+    invariant every earlier in by_exercise.keys()[..at] { fit.exercises.has(earlier) }
+
+    fit.exercises[exercise] = estimates[at]
+  }
+
   for learner, profile in profiles {
     fit.skills[learner] =
       model.skill_for(profile.tried.map(at => estimates[at].difficulty), profile.score)

@@ -1,9 +1,11 @@
 // What's shown for each group: its exercises and learners, on its ruler or beyond it.
+part proofs/panels
+
 import ./attempts { Attempt }
 import ./course { Course }
 import ./fit
 import ./gradebook { Gradebook }
-import ./groups { Group }
+import ./groups { Class, Group }
 
 // The ruler's unit. Measures are rounded once, so that findings agree with the numbers shown.
 pub type Logits = Decimal(2)
@@ -22,8 +24,9 @@ pub type Place =
   | unmeasured(Beyond)
 
 pub type Exercise {
-  pub name: Text,
-  pub position: Size,
+  pub readonly number: Size,  // As in the gradebook.
+  pub readonly name: Text,
+  pub readonly position: Size,
   pub readonly passes: Size,
   pub readonly tries: Size,
   pub readonly place: Place,
@@ -34,6 +37,7 @@ pub type Exercise {
   claim if @place is :on_scale(_) { 0 < @passes < @tries }
 
 pub fn Exercise.new(
+  number: Size,
   name: Str,
   position: Size,
   results: [Bool],
@@ -55,7 +59,7 @@ pub fn Exercise.new(
     :unmeasured(beyond)
   }
 
-  Exercise { name, position, passes, tries: results.size, place }
+  Exercise { number, name, position, passes, tries: results.size, place }
 }
 
 pub fn Exercise.measure(self) -> Measure? {
@@ -89,8 +93,35 @@ pub fn Learners.count(self) -> Int { @skills.size + @passed_all + @failed_all + 
 // an exercise there and failed one here, and nobody did the reverse.
 pub data Cliff { easier_panel: Size, learners: Int }
 
-// The exercises are in the course's order.
-pub data Panel { exercises: List<Exercise>, learners: Learners, cliffs: List<Cliff> = [] }
+pub type Panel {
+  pub readonly exercises: List<Exercise>,
+  pub readonly learners: Learners,
+  pub readonly cliffs: List<Cliff> = [],
+}
+  // The exercises are in the course's order, and none is there twice.
+  claim every at, exercise in @exercises {
+    every earlier in 0..at { @exercises[earlier].position < exercise.position }
+  }
+
+pub fn Panel.new(exercises: [Exercise], take learners: Learners) -> Panel {
+  proved require exercises.all_distinct(exercise => exercise.position)
+  claim is_permutation(result.exercises, exercises)
+
+  Panel { exercises: exercises.sorted_by(exercise => exercise.position), learners }
+}
+
+spec fn Panel.shows(self, number: Int) -> Bool {
+  any shown in @exercises { shown.number == number }
+}
+
+spec fn Panel.measures(self, number: Int) -> Bool {
+  any shown in @exercises { shown.number == number and shown.place is :on_scale(_) }
+}
+
+spec fn Panel.straddles(self, class: Class) -> Bool {
+  (any shown in @exercises { class.exercises.has(shown.number) })
+    and any shown in @exercises { not class.exercises.has(shown.number) }
+}
 
 pub fn Panel.has_ruler(self) -> Bool { @exercises.any(exercise => exercise.place is :on_scale(_)) }
 
@@ -133,12 +164,15 @@ fn which_end(attempts: [Attempt], fitted: fit.Fit) -> Beyond {
   if telling.passed { :bottom } else { :top }
 }
 
-// `rulers` gives the panel of each exercise that has a measure.
-fn add_cliffs(
-  edit panels: List<Panel>,
-  rulers: Map<Size, Size>,
-  by_learner: Map<Size, List<Attempt>>,
-) {
+fn find_cliffs(panels: [Panel], by_learner: Map<Size, List<Attempt>>) -> List<List<Cliff>> {
+  // The panel of each exercise that has a measure.
+  var rulers = Map<Size, Size>()
+  for at, panel in panels {
+    for exercise in panel.exercises {
+      if exercise.place is :on_scale(_) { rulers[exercise.number] = at }
+    }
+  }
+
   var crossings = Map<(Size, Size), Int>()
   for _, attempts in by_learner {
     var passed_on = Set<Size>(), failed_on = Set<Size>()
@@ -154,9 +188,12 @@ fn add_cliffs(
     }
   }
 
+  var cliffs = List.filled(panels.size, List<Cliff>())
   for (easier, harder), learners in crossings {
-    panels[harder].cliffs.push(Cliff { easier_panel: easier, learners })
+    cliffs[harder].push(Cliff { easier_panel: easier, learners })
   }
+
+  cliffs
 }
 
 fn first_position(group: Group, order: Course) -> Size {
@@ -164,27 +201,129 @@ fn first_position(group: Group, order: Course) -> Size {
     else panic("every learner tried something")
 }
 
-// Fits each group by itself. The panels are in the order of their first exercises.
-pub fn of(book: Gradebook, order: Course) -> List<Panel> {
-  by_exercise = book.attempts.group_by(attempt => attempt.exercise)
-  by_learner = book.attempts.group_by(attempt => attempt.learner)
-  var panels = List<Panel>(), rulers = Map<Size, Size>()
-  for group in groups.split(book).sorted_by(group => first_position(group, order)) {
-    fitted = fit.of(group.core)
-    for exercise, _ in fitted.exercises { rulers[exercise] = panels.size }
-    var exercises = group.exercises.map(
-      exercise => Exercise(
-        book.exercises[exercise],
-        order.positions[exercise],
-        by_exercise[exercise].map(attempt => attempt.passed),
-        fitted.exercises.get(exercise).map(estimate => to_measure(estimate)),
-        which_end(by_exercise[exercise], fitted),
-      )
-    )
-    exercises.sort_by(exercise => exercise.position)
-    panels.push(Panel { exercises, learners: place_learners(group, fitted, by_learner) })
+// Whether it has its own name and position, and counts its own first attempts, all of them.
+spec fn is_true_to(shown: Exercise, book: Gradebook, order: Course) -> Bool {
+  own = book.attempts.filter(attempt => attempt.exercise == shown.number)
+  book.exercises.get(shown.number) == shown.name
+    and order.positions.get(shown.number) == shown.position
+    and shown.tries == own.size
+    and shown.passes == own.count(attempt => attempt.passed)
+}
+
+fn place_exercise(
+  number: Size,
+  own: [Attempt],
+  fitted: fit.Fit,
+  book: Gradebook,
+  order: Course,
+) -> Exercise {
+  proved require own == book.attempts.filter(attempt => attempt.exercise == number)
+  claim result.number == number and is_true_to(result, book, order)
+  claim if fitted.exercises.has(number) and has_mixed_results(number, book) {
+    result.place is :on_scale(_)
   }
 
-  add_cliffs(edit panels, rulers, by_learner)
-  panels
+  Exercise(
+    number,
+    book.exercises[number],
+    order.positions[number],
+    own.map(attempt => attempt.passed),
+    fitted.exercises.get(number).map(estimate => to_measure(estimate)),
+    which_end(own, fitted),
+  )
+}
+
+fn panel_of(
+  group: Group,
+  book: Gradebook,
+  order: Course,
+  by_exercise: Map<Size, List<Attempt>>,
+  by_learner: Map<Size, List<Attempt>>,
+) -> Panel {
+  proved require every number, own in by_exercise {
+    own == book.attempts.filter(attempt => attempt.exercise == number)
+  }
+
+  proved require group.exercises.all_distinct(number => number)
+  proved require every attempt in group.core { group.exercises.has(attempt.exercise) }
+  claim if succeeds { is_panel_of(result, group, book, order) }
+
+  fitted = fit.of(group.core)
+  exercises =
+    group.exercises.map(number => place_exercise(number, by_exercise[number], fitted, book, order))
+  Panel(exercises, place_learners(group, fitted, by_learner))
+}
+
+// Fits each group by itself. The panels are in the order of their first exercises.
+pub fn of(book: Gradebook, order: Course) -> List<Panel> {
+  // Each exercise is in exactly one panel.
+  claim if succeeds {
+    every number in 0..book.exercises.size {
+      any panel in result { panel.shows(number) }
+    }
+  }
+
+  claim if succeeds {
+    every at, panel in result {
+      every shown in panel.exercises {
+        every other in 0..result.size { other == at or not result[other].shows(shown.number) }
+      }
+    }
+  }
+
+  // What's shown of it comes from its own first attempts.
+  claim if succeeds {
+    every panel in result {
+      every shown in panel.exercises { is_true_to(shown, book, order) }
+    }
+  }
+
+  // No panel has exercises from both inside and outside a class that nothing links to the rest.
+  claim if succeeds {
+    every class: Class {
+      if groups.is_unlinked(class, book) {
+        every panel in result { not panel.straddles(class) }
+      }
+    }
+  }
+
+  // Exercises that are linked both ways are on one ruler, each with a difficulty.
+  claim if succeeds {
+    every circle: List<Attempt> {
+      if groups.is_circle(circle, book) {
+        any panel in result {
+          every attempt in circle { panel.measures(attempt.exercise) }
+        }
+      }
+    }
+  }
+
+  by_exercise = book.attempts.group_by(attempt => attempt.exercise)
+  by_learner = book.attempts.group_by(attempt => attempt.learner)
+  in_order = groups.split(book).sorted_by(group => first_position(group, order))
+  panels = in_order.map(group => panel_of(group, book, order, by_exercise, by_learner))
+  cliffs = find_cliffs(panels, by_learner)
+  all = List.filled_by(panels.size, at => Panel { ..panels[at], cliffs: cliffs[at] })
+  prove groups.shares_out_exercises(in_order, book.exercises.size)
+  prove every at, panel in all { is_panel_of(panel, in_order[at], book, order) }
+  prove every circle: List<Attempt> {
+    if groups.is_circle(circle, book) {
+      any panel in all {
+        every attempt in circle { panel.measures(attempt.exercise) }
+      }
+    }
+  } by {
+    circle_has_mixed_results(circle, book)
+    prove any group in in_order {
+      every attempt in circle { group.core.has(attempt) }
+    }
+
+    prove every at, group in in_order {
+      if (every attempt in circle { group.core.has(attempt) }) {
+        every attempt in circle { all[at].measures(attempt.exercise) }
+      }
+    }
+  }
+
+  all
 }
