@@ -43,10 +43,19 @@ pub type Confidence = sure | tentative
 
 // How sure it is that something is hard, when these learners all failed it.
 pub fn when_all_failed(learners: Int) -> Confidence {
+  claim (result is :tentative) == (learners < 10)
+
   if learners >= sure_fails { :sure } else { :tentative }
 }
 
+// Whether the difference is more than both margins together.
+spec fn is_beyond_chance(easier: Measure, harder: Measure) -> Bool {
+  harder.difficulty - easier.difficulty > easier.margin + harder.margin
+}
+
 fn confidence(easier: Measure, harder: Measure) -> Confidence {
+  claim (result is :sure) == is_beyond_chance(easier, harder)
+
   if easier.difficulty + easier.margin < harder.difficulty - harder.margin {
     :sure
   } else {
@@ -65,14 +74,33 @@ fn harder_than(exercise: Exercise, other: Measure, jump: Jump) -> Confidence? {
   }
 }
 
-// An exercise comes too early if it's a jump harder than most of the next few. Asking for most
-// keeps one easy breather from making all that came before it look early.
-pub fn too_early(exercise: Exercise, later: [Measure], jump: Jump) -> Confidence? {
-  claim if exercise.place is :on_scale(measure) {
-    next = later.first_items(5)
-    (result is not none)
-      == (2 * next.count(other => measure.difficulty - other.difficulty >= jump) > next.size)
+// An exercise comes too early if it's a jump harder than most of the next five. Asking for most
+// keeps one easy breather from making all that came before it look early. One that's beyond the top
+// counts as harder than them all.
+spec fn is_early(exercise: Exercise, later: [Measure], jump: Jump) -> Bool {
+  next = later[..min(later.size, 5)]
+  match exercise.place {
+    :on_scale(measure) =>
+      2 * next.count(other => measure.difficulty - other.difficulty >= jump) > next.size
+    :everyone_failed | :unmeasured(:top) => later.size > 0
+    :everyone_passed | :unmeasured(_) => false
   }
+}
+
+// It could be chance, unless most of those differences are beyond chance too, or ten learners or
+// more all failed it.
+spec fn is_surely_early(exercise: Exercise, later: [Measure], jump: Jump) -> Bool {
+  next = later[..min(later.size, 5)]
+  :on_scale(measure) =
+    exercise.place else return exercise.passes == 0 and exercise.tries >= 10 and later.size > 0
+  2 * next.count(
+    other => measure.difficulty - other.difficulty >= jump and is_beyond_chance(other, measure)
+  ) > next.size
+}
+
+pub fn too_early(exercise: Exercise, later: [Measure], jump: Jump) -> Confidence? {
+  claim (result is not none) == is_early(exercise, later, jump)
+  claim (result == :sure) == is_surely_early(exercise, later, jump)
 
   // An exercise is never blamed unless something much easier follows it.
   claim if result is not none and exercise.place is :on_scale(measure) {
