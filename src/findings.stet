@@ -23,6 +23,8 @@ pub fn gaps(difficulties: [Logits], jump: Jump) -> List<Gap> {
     }
   }
 
+  claim result.all_distinct(gap => (gap.low, gap.high))
+
   var found = List<Gap>()
   for low in difficulties {
     high = difficulties.filter(other => other > low).min() else continue
@@ -128,7 +130,22 @@ pub data Climb {
 
 pub fn Climb.rise(self) -> Logits { @high - @low }
 
+// Whether its ends are on the panel's ruler, and all else in it agrees with them.
+spec fn Climb.is_true_to(self, panel: Panel) -> Bool {
+  panel.exercises.has(@from)
+    and panel.exercises.has(@to)
+    and @from.place is :on_scale(easier)
+    and @to.place is :on_scale(harder)
+    and @low == easier.difficulty
+    and @high == harder.difficulty
+    and @learners == panel.learners.skills.count(skill => @low < skill < @high)
+    and (@confidence is :sure) == is_beyond_chance(easier, harder)
+}
+
 fn climb(panel: Panel, from: Exercise, to: Exercise) -> Climb {
+  claim result.from == from and result.to == to
+  claim if panel.exercises.has(from) and panel.exercises.has(to) { result.is_true_to(panel) }
+
   (some(easier), some(harder)) = (from.measure(), to.measure()) else panic("both are on the scale")
   (low, high) = (easier.difficulty, harder.difficulty)
   learners = panel.learners.skills.count(skill => low < skill < high)
@@ -149,25 +166,170 @@ fn first_with(panel: Panel, difficulty: Logits) -> Exercise {
 }
 
 fn measures(exercises: [Exercise]) -> List<Measure> {
+  claim result == measures_of(exercises)
+
   exercises.filter_map(exercise => exercise.measure())
 }
 
-pub fn of(panel: Panel, jump: Jump) -> Findings {
-  var found = Findings {}
-  for gap in gaps(measures(panel.exercises).map(measure => measure.difficulty), jump) {
-    found.gaps.push(climb(panel, first_with(panel, gap.low), first_with(panel, gap.high)))
-  }
+spec fn measures_of(exercises: [Exercise]) -> [Measure] {
+  exercises.filter_map(exercise => if exercise.place is :on_scale(measure) {
+    some(measure)
+  } else {
+    none
+  })
+}
 
-  var hardest: Exercise? = none
+// Whether these are the gaps on the panel's ruler, each once.
+spec fn are_gaps_of(found: [Climb], panel: Panel, jump: Jump) -> Bool {
+  difficulties = measures_of(panel.exercises).map(measure => measure.difficulty)
+  found.all_distinct(gap => (gap.low, gap.high))
+    and (every gap in found {
+      gap.is_true_to(panel) and is_gap(gap.low, gap.high, difficulties, jump)
+    })
+    and every low in difficulties {
+      every high in difficulties {
+        if is_gap(low, high, difficulties, jump) {
+          any gap in found { gap.low == low and gap.high == high }
+        }
+      }
+    }
+}
+
+fn find_gaps(panel: Panel, jump: Jump) -> List<Climb> {
+  claim are_gaps_of(result, panel, jump)
+
+  found = gaps(measures(panel.exercises).map(measure => measure.difficulty), jump)
+  climbs = found.map(gap => climb(panel, first_with(panel, gap.low), first_with(panel, gap.high)))
+  prove every at, gap in found { climbs[at].low == gap.low and climbs[at].high == gap.high }
+  climbs
+}
+
+// Whether it has just the exercises that come too early, going by what follows each on its ruler.
+spec fn are_early_in(found: Map<Size, Confidence>, panel: Panel, jump: Jump) -> Bool {
+  (every position, _ in found {
+    any exercise in panel.exercises { exercise.position == position }
+  }) and every at in 0..panel.exercises.size { has_verdict(found, panel, at, jump) }
+}
+
+spec fn has_verdict(found: Map<Size, Confidence>, panel: Panel, at: Int, jump: Jump) -> Bool {
+  exercise = panel.exercises.get(at) else return false
+  later = measures_of(panel.exercises[at + 1..])
+  found.has(exercise.position) == is_early(exercise, later, jump)
+    and (found.get(exercise.position) == :sure) == is_surely_early(exercise, later, jump)
+}
+
+fn find_too_early(panel: Panel, jump: Jump) -> Map<Size, Confidence> {
+  claim are_early_in(result, panel, jump)
+
+  var found = Map<Size, Confidence>()
   for at, exercise in panel.exercises {
-    verdict = too_early(exercise, measures(panel.exercises[at + 1..]), jump)
-    if verdict is some(how_sure) { found.too_early[exercise.position] = how_sure }
-    if exercise.measure() is none { continue }
+    invariant every position, _ in found {
+      any done in 0..at { panel.exercises[done].position == position }
+    }
 
-    step = climb(panel, hardest else exercise, exercise)
-    if step.rise() >= jump { found.steep_steps.push(step) }
-    if step.rise() >= 0 and verdict is none { hardest = exercise }
+    invariant every done in 0..at { has_verdict(found, panel, done, jump) }
+
+    verdict = too_early(exercise, measures(panel.exercises[at + 1..]), jump)
+    if verdict is some(how_sure) { found[exercise.position] = how_sure }
   }
 
   found
+}
+
+// How far an exercise takes the course. One that's off the scale, or too early, doesn't count.
+spec fn level_of(exercise: Exercise, early: Map<Size, Confidence>) -> Logits? {
+  if exercise.place is :on_scale(measure) and not early.has(exercise.position) {
+    measure.difficulty
+  } else {
+    none
+  }
+}
+
+// Whether it's the hardest of these that count. Of two that tie, it's the later.
+spec fn is_hardest(hardest: Exercise, exercises: [Exercise], early: Map<Size, Confidence>) -> Bool {
+  exercises.has(hardest) and level_of(hardest, early) is some(top) and every other in exercises {
+    if level_of(other, early) is some(level) {
+      level < top or (level == top and other.position <= hardest.position)
+    }
+  }
+}
+
+// Whether the exercise at `at` is a jump above all that count before it, and there are some.
+spec fn is_steep(panel: Panel, at: Int, early: Map<Size, Confidence>, jump: Jump) -> Bool {
+  panel.exercises.get(at)?.place is some(:on_scale(measure))
+    and (any earlier in panel.exercises[..at] { level_of(earlier, early) is not none })
+    and every earlier in panel.exercises[..at] {
+      if level_of(earlier, early) is some(level) { measure.difficulty - level >= jump }
+    }
+}
+
+// Whether these are the steep steps up to the first `count` exercises, each once.
+spec fn are_steep_steps(
+  found: [Climb],
+  panel: Panel,
+  count: Int,
+  early: Map<Size, Confidence>,
+  jump: Jump,
+) -> Bool {
+  count <= panel.exercises.size
+    and found.all_distinct(step => step.to.position)
+    and (every step in found {
+      step.is_true_to(panel) and any at in 0..count {
+        step.to == panel.exercises[at]
+          and is_steep(panel, at, early, jump)
+          and is_hardest(step.from, panel.exercises[..at], early)
+      }
+    })
+    and every at in 0..count {
+      if is_steep(panel, at, early, jump) {
+        any step in found { step.to == panel.exercises[at] }
+      }
+    }
+}
+
+fn find_steep_steps(panel: Panel, early: Map<Size, Confidence>, jump: Jump) -> List<Climb> {
+  claim are_steep_steps(result, panel, panel.exercises.size, early, jump)
+
+  var found = List<Climb>(), hardest: Exercise? = none
+  for at, exercise in panel.exercises {
+    invariant are_steep_steps(found, panel, at, early, jump)
+    invariant match hardest {
+      some(top) => is_hardest(top, panel.exercises[..at], early)
+      none => every done in panel.exercises[..at] { level_of(done, early) is none }
+    }
+
+    if exercise.measure() is none { continue }
+    step = climb(panel, hardest else exercise, exercise)
+    prove (step.high - step.low >= jump) == is_steep(panel, at, early, jump)
+    prove every earlier in found { earlier.to.position < exercise.position }
+    if step.rise() >= jump { found.push(step) }
+    if step.rise() >= 0 and not early.has(exercise.position) { hardest = exercise }
+  }
+
+  found
+}
+
+pub fn of(panel: Panel, jump: Jump) -> Findings {
+  claim are_gaps_of(result.gaps, panel, jump)
+  claim are_early_in(result.too_early, panel, jump)
+  claim are_steep_steps(result.steep_steps, panel, panel.exercises.size, result.too_early, jump)
+
+  // A teacher is never told to fill a gap that already has an exercise in it.
+  claim every gap in result.gaps {
+    every exercise in panel.exercises {
+      not (exercise.place is :on_scale(measure) and gap.low < measure.difficulty < gap.high)
+    }
+  }
+
+  // A steep step always goes forward in the course, and up by a jump.
+  claim every step in result.steep_steps {
+    step.from.position < step.to.position and step.high - step.low >= jump
+  }
+
+  early = find_too_early(panel, jump)
+  Findings {
+    gaps: find_gaps(panel, jump),
+    steep_steps: find_steep_steps(panel, early, jump),
+    too_early: early,
+  }
 }
