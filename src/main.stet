@@ -59,6 +59,20 @@ fn would_overwrite_input(options: Options) -> Bool {
 }
 
 fn run(options: Options) {
+  // The chart and the report are of the panels that were fitted to what was read, so the claims on
+  // those reach them. Drawing and wording are only tested.
+  claim before panels.of(fitted, _) {
+    last gradebook.read returned read and identical(read, fitted)
+  }
+
+  claim before chart.draw(drawn, _, jump) {
+    jump == options.jump and last panels.of returned made and identical(made, drawn)
+  }
+
+  claim before report.text(listed, _, jump) {
+    jump == options.jump and last panels.of returned made and identical(made, listed)
+  }
+
   if would_overwrite_input(options) { fail BadInput { message: "--out is one of the inputs" } }
   book = read_gradebook(options.attempts)
   order = if options.course is some(file) { read_course(file, book) } else { course.guess(book) }
