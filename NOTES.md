@@ -27,7 +27,7 @@
 - A time with no zone is UTC. One file can't mix dates and numbers as its times.
 - A course list has to name each tried exercise once. Untried ones keep their numbers, but aren't shown.
 - An exercise that everyone passed, or everyone failed, doesn't link two groups. It's shown once,
-  with the ruler that has most of its learners.
+  with the ruler on which most of its learners have a skill.
 - Learners who passed or failed all that they tried on a ruler are counted beyond it, with no skill.
 - A finding with no margin to go by "could be chance" if fewer than ten learners are behind it. One
   about an exercise that's "too hard to place" always could.

@@ -1,4 +1,4 @@
-import ./samples { csv_of, grid, random_rows }
+import ./samples { csv_of, grid, random_rows, random_school }
 
 fn exercises_by_group(rows: Str) -> List<List<Size>> {
   split(grid(rows)).map(group => group.exercises)
@@ -25,7 +25,7 @@ test "a link that only says which side is harder, and not by how much, isn't eno
 // and failed the next.
 fn leads_to(attempts: [Attempt], from: Size, to: Size) -> Bool {
   var reached = Set<Size>()
-  for _ in 0..6 {
+  for _ in Set.of(attempts.map(attempt => attempt.exercise)) {
     for pass in attempts.filter(a => a.passed and (a.exercise == from or reached.has(a.exercise))) {
       for other in attempts {
         if other.learner == pass.learner and not other.passed { reached.add(other.exercise) }
@@ -37,7 +37,7 @@ fn leads_to(attempts: [Attempt], from: Size, to: Size) -> Bool {
 }
 
 test "exercises share a core just when chains of learners lead both ways" (seed: u32) {
-  book = gradebook.read(csv_of(random_rows(seed)))
+  book = each(gradebook.read(csv_of(random_rows(seed))), random_school(seed))
   groups = split(book)
   for a in 0..book.exercises.size {
     for b in 0..=a {

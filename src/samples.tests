@@ -37,3 +37,23 @@ pub fn random_rows(seed: u32) -> List<Row> {
 
   rows
 }
+
+// Two or three classes with three exercises each. A learner now and then tries another class's, and
+// most try one of two more, so there are often several rulers, cliffs and exercises beyond them.
+pub fn random_school(seed: u32) -> Gradebook {
+  var rng = random.new(seed), text = "learner,exercise,passed\n"
+  classes = 2 + rng.below(2)
+  for learner in 0..=rng.below(24) {
+    class = rng.below(classes)
+    for exercise in 0..3 * classes {
+      if exercise / 3 == class or rng.chance(0.04) {
+        text += "{learner},Task {exercise},{rng.chance(0.5)}\n"
+      }
+    }
+
+    if rng.chance(0.5) { text += "{learner},Easy,{rng.chance(0.95)}\n" }
+    if rng.chance(0.5) { text += "{learner},Hard,{rng.chance(0.05)}\n" }
+  }
+
+  gradebook.read(text)
+}
