@@ -1,5 +1,6 @@
 import ./gradebook { Gradebook }
-import ./samples { csv_of, grid, random_rows }
+import ./panels { Logits }
+import ./samples { csv_of, grid, random_panel, random_rows, random_school }
 
 fn chart_of(book: Gradebook) -> Text {
   order = course.guess(book)
@@ -70,4 +71,149 @@ test "a steep step is a thick line on the climb" {
 test "a cliff is reported under the harder ruler" {
   words = words_in(chart_of(grid("1000 0100 1110 1101")))
   expect words.cut_text("|Group 2 of 2").1?.contains("|Cliff|This ruler is above group 1's") == true
+}
+
+test "each exercise is drawn under its own group's heading" (seed: u32) {
+  book = random_school(seed)
+  all = panels.of(book, course.guess(book))
+  words = words_in(chart_of(book))
+  for at, section in words.replace("|Group ", "|\n").lines().last_items(all.size) {
+    for number, name in book.exercises {
+      expect section.count("|{name}|") == all[at].exercises.count(shown => shown.number == number)
+    }
+  }
+}
+
+// A line of the SVG, and how far down the page the groups around it move it.
+data Shape { source: Text, shift: Int }
+
+fn Shape.attribute(self, name: Str) -> Str? { (try @source.cut_text(" {name}='").1).cut('\'').0 }
+
+fn Shape.y(self, name: Str = "y") -> Int {
+  @shift + (@attribute(name)?.to_int() else panic("it's a number"))
+}
+
+fn Shape.words(self) -> Str? { (try @source.strip_suffix("</text>")).cut_last('>').1 }
+
+fn Shape.has_fill(self, color: svg.Color) -> Bool { @attribute("fill") == color.code }
+
+fn shapes_of(panel: Panel, jump: Jump) -> List<Shape> {
+  var shapes = List<Shape>(), shifts = List<Int>()
+  for line in draw([panel], course.from_list([], ""), jump).lines() {
+    if line.strip_prefix("<g transform='translate(0 ") is some(rest) {
+      shifts.push(rest.cut(')').0.to_int() else panic("it's a number"))
+    } else if line.starts_with("<g>") {
+      shifts.push(0)
+    } else if line == "</g>" {
+      _ = shifts.pop()
+    } else {
+      shapes.push(Shape { source: line, shift: shifts.sum() })
+    }
+  }
+
+  shapes
+}
+
+// A label is drawn as its line, its dot, its position, its name, its place and its passes.
+fn find_name(shapes: [Shape], name: Str) -> Size {
+  shapes.find_where(shape => shape.words() == name) else panic("it's named")
+}
+
+fn dot_y(shapes: [Shape], name: Str) -> Int { shapes[find_name(shapes, name) - 2].y("cy") }
+
+test "no name covers another or a gap's caption, and harder ones are higher" (seed: u32) {
+  panel = random_panel(seed)
+  shapes = shapes_of(panel, each(0.01, 1))
+  rows = shapes.filter(
+    shape => shape.words() is some(words) and (words.starts_with("Task ") or words.contains(" · "))
+  )
+  heights = rows.map(shape => shape.y()).sorted()
+  for at in 1..heights.size { expect heights[at] - heights[at - 1] >= 20 }
+
+  var levels = List<(Int, Logits)>()
+  for exercise in panel.exercises.sorted_by(
+    exercise => -shapes[find_name(shapes, exercise.name)].y()
+  ) {
+    levels.push(match exercise.place {
+      :unmeasured(:unknown) => (0, 0)
+      :everyone_passed | :unmeasured(:bottom) => (1, 0)
+      :on_scale(measure) => (2, measure.difficulty)
+      :everyone_failed | :unmeasured(:top) => (3, 0)
+    })
+  }
+
+  expect levels.is_sorted()
+}
+
+test "exercises, learners and the ruler's numbers are on one scale" (seed: u32) {
+  panel = random_panel(seed)
+  shapes = shapes_of(panel, 1)
+  var marks = panel.exercises.filter_map(
+    exercise => ((try exercise.measure()).difficulty.units, dot_y(shapes, exercise.name))
+  )
+  dot_count = marks.size
+  for at, shape in shapes {
+    if not shape.has_fill(:wood_mark) { continue }
+    number = shape.words()?.to_int() else panic("only whole logits are numbered")
+    marks.push((100 * number, shapes[at - 1].y("y1")))
+  }
+
+  for index, (level, y) in marks {
+    // A dot is rounded down to a whole pixel, so +0.01 can be level with the foot of 0's bar.
+    highest = if index < dot_count { y - 1 } else { y }
+    expect marks.all(((other, other_y)) => other < level or other_y <= y)
+
+    // The bars that are wholly above a mark, or below it, only count learners who are too.
+    var above = 0, below = 0, total = 0
+    for at, bar in shapes {
+      if not bar.has_fill(:learner) { continue }
+      count = shapes[at + 1].words()?.to_int() else panic("a bar has a count")
+      height = bar.attribute("height")?.to_int() else panic("a bar has a height")
+      if bar.y() + height < highest { above += count }
+      if bar.y() > y { below += count }
+      total += count
+    }
+
+    expect above <= panel.learners.skills.count(skill => skill.units >= level)
+    expect below <= panel.learners.skills.count(skill => skill.units < level)
+    expect total == panel.learners.skills.size
+  }
+}
+
+test "each finding is highlighted in its place, and nothing else is" (seed: u32) {
+  panel = random_panel(seed)
+  jump: Jump = each(0.01, 1)
+  found = findings.of(panel, jump)
+  shapes = shapes_of(panel, jump)
+
+  bands = shapes.filter_map(shape => {
+    corners =
+      (try shape.attribute("points")).words().filter_map(corner => corner.cut(',').1?.to_int())
+    (shape.shift + (try corners.last()), shape.shift + corners[0])
+  })
+
+  expect bands.sorted()
+    == found.gaps.map(gap => (dot_y(shapes, gap.from.name), dot_y(shapes, gap.to.name))).sorted()
+  captions = shapes.filter_map(shape => shape.words()).filter(words => words.contains(" · "))
+  expect captions.size == found.gaps.size
+  for at, gap in found.gaps.sorted_by(gap => -gap.low) {
+    mark = if gap.confidence is :sure { "" } else { "?" }
+    expect captions[at].starts_with(
+      "Gap{mark} · {gap.high - gap.low} logits · {gap.learners} learner"
+    )
+  }
+
+  steep = shapes.filter(shape => shape.attribute("stroke") == svg.Color.steep.code)
+  expect steep.map(line => (line.y("y1"), line.y("y2")))
+    == found.steep_steps.map(step => (dot_y(shapes, step.from.name), dot_y(shapes, step.to.name)))
+
+  tags = shapes.filter(shape => shape.words()?.starts_with("too early") == true)
+  expect tags.size == found.too_early.size
+  for exercise in panel.exercises {
+    name = shapes[find_name(shapes, exercise.name)]
+    verdict = found.too_early.get(exercise.position)
+    expect name.has_fill(:early) == (verdict is not none)
+    expect tags.first_where(tag => (tag.y() - name.y()).abs() <= 1)?.words()
+      == verdict.map(confidence => if confidence is :sure { "too early" } else { "too early?" })
+  }
 }

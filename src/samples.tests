@@ -2,6 +2,7 @@
 import random
 import ./attempts { Attempt }
 import ./gradebook { Gradebook }
+import ./panels { Beyond, Exercise, Learners, Logits, Measure, Panel }
 
 // Each row is a learner, and each column an exercise: A, B and so on. 1 is a pass, 0 a fail, and a
 // dot is no attempt.
@@ -56,4 +57,29 @@ pub fn random_school(seed: u32) -> Gradebook {
   }
 
   gradebook.read(text)
+}
+
+// A ruler with 2 to 31 exercises of every kind, which may be crowded, tied or far apart.
+pub fn random_panel(seed: u32) -> Panel {
+  var rng = random.new(seed), exercises = List<Exercise>()
+  reach = [2, 150, 400, 3000][rng.below(4)]
+  for number in 0..2 + rng.below(30) {
+    var results: List<Bool> = [true, false, false]
+    var measure: Measure? = Measure {
+      difficulty: Logits.units(rng.below(2 * reach) - reach),
+      margin: Logits.units(rng.below(reach)),
+    }
+
+    if number >= 2 and rng.chance(0.2) {
+      measure = none
+      if rng.chance(0.5) { results = List.filled(8 + rng.below(4), rng.chance(0.5)) }
+    }
+
+    exercises.push(
+      Exercise(number, "Task {number}", 2 * number + 1, results, measure, Beyond.all[rng.below(3)])
+    )
+  }
+
+  skills = List.filled_by(2 + rng.below(20), _ => Logits.units(rng.below(2 * reach) - reach))
+  Panel(exercises, Learners { skills })
 }

@@ -1,0 +1,47 @@
+import ./samples { grid, random_panel }
+
+// Whether a line has this start and this part, and says that it could be chance just if it could.
+fn says(report: Str, start: Str, part: Str, confidence: Confidence) -> Bool {
+  report.lines().any(
+    line => line.starts_with(start)
+      and line.contains(part)
+      and line.ends_with("could be chance.") == (confidence is :tentative)
+  )
+}
+
+test "each finding has a line, and nothing else does" (seed: u32) {
+  panel = random_panel(seed)
+  found = findings.of(panel, 1)
+  report = text([panel], course.from_list([], ""), 1)
+  expect report.count("\nGap: ") == found.gaps.size
+  for gap in found.gaps {
+    expect says(report, "Gap: ", "\"{gap.from.name}\" and \"{gap.to.name}\"", gap.confidence)
+  }
+
+  expect report.count("\nSteep step: ") == found.steep_steps.size
+  for step in found.steep_steps {
+    expect says(
+      report,
+      "Steep step: \"{step.to.name}\"",
+      "from \"{step.from.name}\"",
+      step.confidence,
+    )
+  }
+
+  expect report.count("\nToo early: ") == found.too_early.size
+  for exercise in panel.exercises {
+    confidence = found.too_early.get(exercise.position) else continue
+    expect says(report, "Too early: ", "\"{exercise.name}\"", confidence)
+  }
+
+  expect report.contains("No gaps") == (found == Findings {})
+}
+
+test "a cliff could be chance unless ten learners are behind it" {
+  (count, confidence) = each((9, Confidence.tentative), (10, Confidence.sure))
+  book = grid("10.. 01.. ..10 ..01 " + ".10. ".repeat(count))
+  order = course.guess(book)
+  harder =
+    text(panels.of(book, order), order, 1).cut_text("Group 2 of 2").1 else panic("two groups")
+  expect says(harder, "Cliff: This ruler is above group 1's", ": {count} learners", confidence)
+}
