@@ -23,6 +23,22 @@ test "what everyone passed or failed is beyond the scale, with no number" {
   expect words.contains("|2|B|0.00 ±1.41|")
 }
 
+test "an exercise with mixed results and no difficulty says why" {
+  (rows, expected) = each(
+    ("100 010 111", "too hard to place|1 of 3"),
+    ("101 011 000", "too easy to place|2 of 3"),
+    ("10. 01. 111 000", "can't be placed|1 of 2"),
+  )
+  expect words_in(chart_of(grid(rows))).contains("|C|{expected}|")
+}
+
+test "learners with no skill are counted at their own end" {
+  words = words_in(chart_of(grid("10. 01. 11. 11. 11. 00. 00. ..1")))
+  expect words.contains("top of the scale|Passed all they tried on the ruler|3|")
+  expect words.contains("bottom of the scale|Failed all they tried on the ruler|2|")
+  expect words.contains("|Tried nothing on a ruler|1|")
+}
+
 test "each group has a ruler of its own, if it has anything to put on one" {
   words = words_in(chart_of(grid("10... 01... ..10. ..01. ....1")))
   [_, first, second, third] = words.split_text("|Group ").list() else panic("three groups")

@@ -8,6 +8,7 @@ import ./panels { Beyond, Exercise, Learners, Logits, Measure, Panel }
 // dot is no attempt.
 pub fn grid(rows: Str) -> Gradebook {
   learners = rows.words().list()
+  if learners.any(row => row.size > learners[0].size) { panic("the first row has every column") }
   var attempts = List<Attempt>()
   for learner, row in learners {
     for exercise, mark in row.bytes {
