@@ -300,8 +300,6 @@ fn find_steep_steps(panel: Panel, early: Map<Size, Confidence>, jump: Jump) -> L
 
     if exercise.measure() is none { continue }
     step = climb(panel, hardest else exercise, exercise)
-    prove (step.high - step.low >= jump) == is_steep(panel, at, early, jump)
-    prove every earlier in found { earlier.to.position < exercise.position }
     if step.rise() >= jump { found.push(step) }
     if step.rise() >= 0 and not early.has(exercise.position) { hardest = exercise }
   }

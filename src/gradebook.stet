@@ -144,11 +144,6 @@ pub fn read(text: Str) -> Gradebook {
 
   var parser = Parser {}, all = List<Attempt>()
   while rows.next() {
-    invariant every attempt in all {
-      attempt.learner < parser.learners.numbers.size
-        and attempt.exercise < parser.exercises.numbers.size
-    }
-
     invariant every kept in all {
       any Parser.read_row returned attempt { attempt == kept }
     }

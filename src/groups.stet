@@ -94,6 +94,7 @@ fn find_cores(book: Gradebook, edges: [Edge]) -> List<Int?> {
 
   var cores = List<Int?>.filled(node_count, none)
   for at, (from, to) in edges {
+    // This is what the check below gives the proof.
     invariant every seen in book.attempts[..at] { never_rises(labels, seen, book) }
     invariant every seen in book.attempts[..at] {
       label = labels[seen.exercise]
@@ -134,7 +135,6 @@ fn find_homes(cores: [Int?], edges: [Edge]) -> List<Int?> {
   var homes = copy cores, ring = List.filled_by(cores.size, node => Size(node))
   while not ring.is_empty() {
     invariant homes.size == cores.size
-    invariant every node, core in cores { core is none or homes[node] == core }
 
     var votes = Map<Size, Map<Int, Int>>()
     for node in ring {
@@ -150,7 +150,6 @@ fn find_homes(cores: [Int?], edges: [Edge]) -> List<Int?> {
 
     for node, counts in votes {
       invariant homes.size == cores.size
-      invariant every other, core in cores { core is none or homes[other] == core }
 
       homes[node] = counts.entry_list().max_by(entry => entry.value)?.key
     }

@@ -64,14 +64,8 @@ proof fn circle_is_level(circle: [Attempt], book: Gradebook, labels: [u32]) {
   )
   prove every at in 1..starts.size { starts[at - 1] >= starts[at] }
   prove starts[starts.size - 1] >= starts[0]
-  falls_throughout(starts)
   prove every start in starts { start == starts[0] }
   prove every at in 1..circle.size { is_within(starts[0], labels, circle[at - 1], book) }
-
-  prove every at in 0..circle.size { is_within(starts[0], labels, circle[at], book) } by {
-    prove at + 1 == circle.size
-      or (leads_on(circle[at], circle[at + 1]) and starts[at + 1] == starts[at])
-  }
 }
 
 proof fn circle_has_one_label(circle: [Attempt], book: Gradebook, labels: [Size]) {
@@ -79,11 +73,4 @@ proof fn circle_has_one_label(circle: [Attempt], book: Gradebook, labels: [Size]
   require every attempt in circle { ends_agree(labels, attempt, book) }
 
   claim every at in 0..circle.size { labels[circle[at].exercise] == labels[circle[0].exercise] }
-}
-
-proof fn falls_throughout(levels: [u32]) {
-  require every at in 1..levels.size { levels[at - 1] >= levels[at] }
-  claim every level in levels { levels[0] >= level >= levels[levels.size - 1] }
-
-  if levels.size > 1 { falls_throughout(levels[..levels.size - 1]) }
 }

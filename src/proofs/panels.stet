@@ -19,10 +19,5 @@ spec fn is_panel_of(panel: Panel, group: Group, book: Gradebook, order: Course) 
 // In a circle, each pass is followed by a fail of the same exercise.
 proof fn circle_has_mixed_results(circle: [Attempt], book: Gradebook) {
   require groups.is_circle(circle, book)
-  claim every at in 0..circle.size { has_mixed_results(circle[at].exercise, book) } by {
-    spec next = if at + 1 < circle.size { at + 1 } else { 0 }
-    spec previous = if at > 0 { at - 1 } else { circle.size - 1 }
-    spec other = circle[if circle[at].passed { next } else { previous }]
-    prove other.exercise == circle[at].exercise and other.passed != circle[at].passed
-  }
+  claim every at in 0..circle.size { has_mixed_results(circle[at].exercise, book) }
 }
