@@ -47,17 +47,38 @@ learner's course, and by a third if three in ten do. Margins are approximate.
 Ten million attempts at 100 exercises take about 10 seconds. 3,000 exercises on one ruler take two minutes.
 
 ## What's proved, and what's tested
-Proved:
-- Of the attempts that were read, exactly one counts for each learner and exercise, and it's the
-  earliest. Reading the file and its times is only tested.
-- An exercise whose results are all passes has no difficulty and is beyond the bottom, and one whose
-  results are all fails is beyond the top. Gathering the results and drawing them are only tested.
-- Learners and exercises that no chain of attempts links are labeled as different groups. Building
-  a ruler from each label is only tested.
-- The gaps found in a list of difficulties are exactly its gaps. An exercise on the ruler is too
-  early exactly when the rule above says so, given what follows it.
-- The rows beside a ruler are placed a line apart, within its height.
+Proved, for runs that get as far as a chart:
+- **First attempts.** Of the rows that were parsed, exactly one counts for each learner and exercise,
+  and it's the earliest. A row that can't be parsed stops the command. Splitting the file into rows,
+  and reading their cells and times, are only tested.
+- **Every exercise, once.** Each tried exercise is in exactly one group, with its own name and
+  position, and its counts are of all its first attempts and no others. No two share a position.
+  That the positions follow `--course`, or the learners' paths, is only tested.
+- **Beyond the scale.** If those attempts are all passes, it has no difficulty and is beyond the
+  bottom, and if they're all fails, beyond the top. Which others are too hard or too easy to place is
+  only tested.
+- **Separate rulers.** Exercises that no chain of attempts links are never in one group, and nor is a
+  learner with such an exercise. Turning a group's learners into its histogram is only tested, and so
+  is that a link which runs only one way leaves two rulers apart.
+- **Shared rulers.** Exercises have difficulties on the same ruler if learners link them in a circle,
+  each failing one and passing the next. This relies on one fact about the graph library's answer,
+  which is checked on every run.
+- **Findings.** Given a ruler's difficulties and margins, the gaps, steep steps and early exercises
+  that are found are exactly those that the rules above describe, each once.
+- **Chance.** A gap or a step "could be chance" just when its ends' margins meet. An early exercise
+  could be, unless it's both a jump above and clear of the margins of most of the next five, or ten
+  or more learners tried it and all failed.
+- **Rows.** The function that spreads the rows beside a ruler puts them a line apart, within the
+  height that it's given. That names are drawn on those rows is only tested.
 
-Only tested: the fit and its margins (against exact small cases, and simulated courses with known
-difficulties), the guessed order, steep steps, cliffs, the SVG, and that no learner's id is shown.
-Indexes and whole-number arithmetic are checked at run time where they aren't proved.
+It's also proved that the command hands the chart and the report the groups made from what it read.
+The proofs stop there. Tests read the SVG back, and check where names, bars and highlights are drawn.
+
+Also only tested:
+- The difficulties, margins and skills, against exact small cases, a list of every way to get each
+  score, and simulated courses with known difficulties.
+- Cliffs, and which ruler an exercise off the scale is shown with, against plain models.
+- That no learner's id is shown, by running the command on files that differ only in their ids. An id
+  that the file has in its exercise column is taken for an exercise's name.
+- That valid input gives a chart. Indexes, whole-number arithmetic and that the fit settles are
+  checked at run time.
