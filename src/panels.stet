@@ -45,6 +45,7 @@ pub fn Exercise.new(
   beyond: Beyond = :unknown,
 ) -> Exercise {
   require results.size > 0
+  proved require results.size > 0
   claim result.tries == results.size and result.passes == results.count(passed => passed)
   claim if 0 < result.passes < result.tries { result.measure() == measure }
 
@@ -217,7 +218,7 @@ fn place_exercise(
   book: Gradebook,
   order: Course,
 ) -> Exercise {
-  proved require own == book.attempts.filter(attempt => attempt.exercise == number)
+  proved require own.size > 0 and own == book.attempts.filter(attempt => attempt.exercise == number)
   claim result.number == number and is_true_to(result, book, order)
   claim if fitted.exercises.has(number) and has_mixed_results(number, book) {
     result.place is :on_scale(_)
@@ -241,7 +242,7 @@ fn panel_of(
   by_learner: Map<Size, List<Attempt>>,
 ) -> Panel {
   proved require every number, own in by_exercise {
-    own == book.attempts.filter(attempt => attempt.exercise == number)
+    own.size > 0 and own == book.attempts.filter(attempt => attempt.exercise == number)
   }
 
   proved require group.exercises.all_distinct(number => number)
