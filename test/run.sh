@@ -22,6 +22,9 @@ printf 'learner,exercise,passed\na,Print,1\na,Loops,0\nb,Print,0\nb,Loops,1\n' >
 expect_exit 0 "$PROGRAM" in.csv
 expect_text out '4 first attempts'
 
+expect_exit 1 "$PROGRAM" - --out in.csv < in.csv
+expect_text in.csv 'a,Print,1'
+
 # A large school: 10,000 learners try 100 exercises, of which the 30th is far too hard.
 awk 'BEGIN {
   srand(1)
