@@ -98,6 +98,26 @@ test "an input is never overwritten" with scenarios {
   })
 }
 
+test "however the attempts arrive, --out replaces any file but an input" (seed: u32)
+    with scenarios {
+  attempts = csv_of(random_rows(seed))
+  files: List<(Text, Text)> = [
+    ("rows.csv", attempts),
+    ("order", List.filled_by(6, at => "Task {at}\n").join("")),
+    ("old.svg", "x".repeat(attempts.size)),
+  ]
+  (source, out) = (each("rows.csv", "-"), each("rows.csv", "order", "old.svg"))
+  with_tool(() => {
+    for (name, text) in files { write_file(name, text) }
+    outcome = run_command("{source} --course order -o {out}", input: attempts)
+    is_allowed = out == "old.svg"
+    expect outcome.exit_code == if is_allowed { 0 } else { 1 }
+    for (name, text) in files {
+      expect (read_file(name) != text) == (is_allowed and name == out)
+    }
+  })
+}
+
 test "no learner is named" with scenarios {
   with_tool(() => {
     for arguments in ["in.csv", "in.csv -o c.svg", "-"] {
