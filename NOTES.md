@@ -32,6 +32,7 @@
 - A finding with no margin to go by "could be chance" if fewer than ten learners are behind it. One
   about an exercise that's "too hard to place" always could.
 - A long name is cut short beside the ruler, and is whole in its tooltip.
-- `--out` refuses to replace a file that's named as an input.
+- `--out` refuses to replace a file that's named as an input, or that holds just what came by
+  standard input.
 - The exit code is 1 for input that can't be used, and 2 for a wrong option or a file that can't be
   read or written.

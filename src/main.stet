@@ -26,8 +26,7 @@ Options is cli.Cli {
 // A mistake in what the command was given, as a message for the user.
 type BadInput { message: Text }
 
-fn read_gradebook(file: cli.FileOrDash) -> gradebook.Gradebook {
-  bytes = io.reader_or_stdin(file.path()).read_all()
+fn read_gradebook(bytes: [u8]) -> gradebook.Gradebook {
   text = bytes.utf8() else fail BadInput { message: "the attempts aren't UTF-8 text" }
   gradebook.read(text) catch e {
     message: Text = match e {
@@ -52,8 +51,16 @@ fn read_course(file: cli.File, book: gradebook.Gradebook) -> course.Course {
   }
 }
 
-fn would_overwrite_input(options: Options) -> Bool {
+fn is_file_of(path: Path, bytes: [u8]) -> Bool {
+  stat = io.stat(path) else return false
+  stat.kind is :file and stat.size == bytes.size and io.read(path) == bytes
+}
+
+fn would_overwrite_input(options: Options, attempts: [u8]) -> Bool {
   out = options.out else return false
+
+  // A pipe doesn't say which file it came from, so that's known by its contents.
+  if options.attempts.path() is none and is_file_of(out.path(), attempts) { return true }
   inputs = [options.attempts.path(), options.course?.path()]
   inputs.any(input => input is some(path) and io.is_same_file(path, out.path()))
 }
@@ -73,8 +80,12 @@ fn run(options: Options) {
     jump == options.jump and last panels.of returned made and identical(made, listed)
   }
 
-  if would_overwrite_input(options) { fail BadInput { message: "--out is one of the inputs" } }
-  book = read_gradebook(options.attempts)
+  attempts = io.reader_or_stdin(options.attempts.path()).read_all()
+  if would_overwrite_input(options, attempts) {
+    fail BadInput { message: "--out is one of the inputs" }
+  }
+
+  book = read_gradebook(attempts)
   order = if options.course is some(file) { read_course(file, book) } else { course.guess(book) }
   all = panels.of(book, order)
   picture = chart.draw(all, order, options.jump)
