@@ -138,7 +138,8 @@ test "the attempts, given as the course by mistake, aren't quoted" with scenario
 test "stray quotes can't make other rows part of a name" with scenarios {
   with_tool(() => {
     for rows in ["kid-1,\"A,0\nkid-2,A\",0\n", "\"kid-1,A,0\nkid-2\",A,0\n"] {
-      expect run_command("-", input: "learner,exercise,passed\n{rows}")
+      ended = rows.replace("\nkid", each("\nkid", "\rkid"))
+      expect run_command("-", input: "learner,exercise,passed\n{ended}")
         == refusal(1, "line 2: a name runs over several lines, so check its quotes")
     }
   })
