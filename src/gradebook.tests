@@ -1,3 +1,4 @@
+import random
 import ./samples { Few, Row }
 
 fn results(text: Str) -> List<Bool> { read(text).attempts.map(attempt => attempt.passed) }
@@ -80,4 +81,18 @@ test "a row counts just when no row of that learner and exercise is earlier" (ro
       expect attempt.passed == timed.row.passed
     }
   }
+}
+
+test "wherever a pair of quotes goes, and however rows end, no id gets into a name" (seed: u32) {
+  var rng = random.new(seed), text = "learner,exercise,passed\n"
+  (opened, closed) = (each(0..9), each(0..9))
+  for at in 0..9 {
+    if at == opened { text += "\"" }
+    text += ["kid", "Task", "1"][at % 3]
+    if at == closed { text += "\"" }
+    text += if at % 3 < 2 { "," } else { ["\n", "\r\n", "\r"][rng.below(3)] }
+  }
+
+  book = read(text) catch _ { return }
+  expect book.exercises == ["Task"]
 }
