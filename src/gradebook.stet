@@ -91,6 +91,8 @@ fn Numbering.number_of(edit self, name: Str) -> Size {
 
 fn cell(row: csv.Reader, column: Str) -> Str? { unicode.trim(try row.get(column)) }
 
+fn has_line_break(name: Str) -> Bool { name.has('\n') or name.has('\r') }
+
 type Parser {
   learners: Numbering = Numbering {},
   exercises: Numbering = Numbering {},
@@ -105,7 +107,7 @@ fn Parser.read_row(edit self, row: csv.Reader) -> Attempt {
   if exercise.is_empty() { fail Mistake.blank_exercise }
 
   // A pair of stray quotes makes one cell of the rows between them, with their learners' ids.
-  if learner.has('\n') or exercise.has('\n') { fail Mistake.broken_name }
+  if has_line_break(learner) or has_line_break(exercise) { fail Mistake.broken_name }
   passed = parse_result(outcome.lower_ascii()) else fail Mistake.bad_result
 
   var moment = 0, number = 0
