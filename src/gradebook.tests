@@ -19,6 +19,11 @@ test "the earliest time is the first attempt, wherever its row is" {
   expect results("learner,exercise,passed,{column}\na,x,1,10\na,x,0,9\n") == [false]
 }
 
+test "a heading is trimmed as a cell is" {
+  heading = each("time", "timestamp", "attempt") + each(" ", "\u{a0}", "\u{3000}")
+  expect results("learner,exercise,passed,{heading}\na,x,1,10\na,x,0,9\n") == [false]
+}
+
 test "dates are compared as moments" {
   earlier =
     each("2027-01-07", "2027-01-07 08:59", "2027-01-07 08:59:59", "2027-01-07T10:00:00+02:00")
