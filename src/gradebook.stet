@@ -139,7 +139,7 @@ pub fn read(text: Str) -> Gradebook {
   claim if succeeds { Parser.read_row never failed }
 
   var rows = csv.named_reader(text, csv.guess_separator(text))
-  rows.rename_columns(name => name.trim().lower_ascii())
+  rows.rename_columns(name => unicode.trim(name).lower_ascii())
   if not ["learner", "exercise", "passed"].all(column => rows.names.has(column)) {
     fail Invalid { line: 1, mistake: :missing_column }
   }
