@@ -43,6 +43,18 @@ test "input that can't be used is refused" with scenarios {
   })
 }
 
+test "a column of seconds taken can't make a quick retry count" with scenarios {
+  with_tool(() => {
+    rows = "a,x,0,300,1\na,x,1,20,2\n"
+    expect run_command("-", input: "learner,exercise,passed,time,attempt\n{rows}")
+      == refusal(1, "line 3: this is a first attempt by its time, but a retry by its number")
+    expect run_command("-", input: "learner,exercise,passed,time,timestamp\n{rows}") == refusal(
+      1,
+      "line 1: of time and timestamp, keep just the column that says when it was tried",
+    )
+  })
+}
+
 test "the report has each exercise and each finding" with scenarios {
   with_tool(() => {
     expect run_command("in.csv -o c.svg").stdout == """
