@@ -10,6 +10,10 @@ spec fn is_same_pair(a: Attempt, b: Attempt) -> Bool {
   a.learner == b.learner and a.exercise == b.exercise
 }
 
+pub spec fn is_numbered_after(retry: Attempt, other: Attempt) -> Bool {
+  is_same_pair(retry, other) and retry.when.1 > other.when.1
+}
+
 // Whether no learner has two attempts at one exercise.
 pub spec fn has_no_retry(attempts: [Attempt]) -> Bool {
   every i in 0..attempts.size {

@@ -135,6 +135,13 @@ pub fn read(text: Str) -> Gradebook {
     every Parser.read_row returned attempt { attempts.is_covered(attempt, result.attempts) }
   }
 
+  // Whatever the times say, a row that's numbered as a retry of another row never counts.
+  claim if succeeds {
+    every kept in result.attempts {
+      every Parser.read_row returned attempt { not attempts.is_numbered_after(kept, attempt) }
+    }
+  }
+
   // A bad row is never skipped.
   claim if succeeds { Parser.read_row never failed }
 
