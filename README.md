@@ -21,7 +21,9 @@ A CSV file, or `-` for standard input:
     2,Nested loops,1
 
 Only a learner's first attempt at an exercise counts. That goes by a `time` or `timestamp` column if
-there is one, then by an `attempt` column, and then by the order of the rows.
+there is one, then by an `attempt` column, and then by the order of the rows. Other columns, such
+as `date`, are ignored. The time is *when* it was tried, and not how long it took. A file is refused
+if it has both `time` and `timestamp`, or if an earliest attempt has a higher number than a later one.
 
 `--course` names a file with the exercises in order, one on each line. Without it, the order is
 guessed from the learners' paths, so give it if your rows are out of order and have no times.

@@ -6,12 +6,16 @@ pub type When = (Int, Int, Int)
 // Learners and exercises are each numbered from 0.
 pub data Attempt { learner: Size, exercise: Size, passed: Bool, when: When = (0, 0, 0) }
 
+fn Attempt.number(self) -> Int { @when.1 }
+
+pub fn Attempt.line(self) -> Int { @when.2 }
+
 spec fn is_same_pair(a: Attempt, b: Attempt) -> Bool {
   a.learner == b.learner and a.exercise == b.exercise
 }
 
 pub spec fn is_numbered_after(retry: Attempt, other: Attempt) -> Bool {
-  is_same_pair(retry, other) and retry.when.1 > other.when.1
+  is_same_pair(retry, other) and retry.number() > other.number()
 }
 
 // Whether no learner has two attempts at one exercise.
@@ -53,6 +57,40 @@ pub fn firsts(attempts: [Attempt]) -> List<Attempt> {
   }
 
   earliest.values()
+}
+
+// Finds one of `counted` that has a higher number than another attempt by that learner at that
+// exercise.
+pub fn find_numbered_retry(counted: [Attempt], all: [Attempt]) -> Attempt? {
+  proved require has_no_retry(counted)
+  claim match result {
+    some(retry) => counted.has(retry) and any other in all { is_numbered_after(retry, other) }
+    none => every kept in counted {
+      every other in all { not is_numbered_after(kept, other) }
+    }
+  }
+
+  // Nearly all have the lowest number, so leaving those out keeps the map small.
+  lowest = (try all.min_by(attempt => attempt.number())).number()
+  var suspects = Map<(Size, Size), Attempt>()
+  for at, kept in counted {
+    invariant every pair, suspect in suspects {
+      pair == (suspect.learner, suspect.exercise) and counted.has(suspect)
+    }
+
+    invariant every seen in counted[..at] {
+      if seen.number() > lowest { suspects.get((seen.learner, seen.exercise)) == seen }
+    }
+
+    if kept.number() > lowest { suspects[(kept.learner, kept.exercise)] = kept }
+  }
+
+  for other in all {
+    suspect = suspects.get((other.learner, other.exercise)) else continue
+    if suspect.number() > other.number() { return suspect }
+  }
+
+  none
 }
 
 test "a retry doesn't count, even if it's listed first" {

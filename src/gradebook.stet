@@ -36,6 +36,7 @@ pub fn Gradebook.new(take exercises: List<Text>, learner_count: Size, all: [Atte
 // No message quotes a cell, since in a damaged row any cell could be a learner's id.
 pub table Mistake | message: Str {
   missing_column  | "the header needs the columns learner, exercise and passed"
+  two_times       | "of time and timestamp, keep just the column that says when it was tried"
   no_attempts     | "there are no attempts below the header"
   blank_learner   | "the learner is blank"
   blank_exercise  | "the exercise is blank"
@@ -44,6 +45,7 @@ pub table Mistake | message: Str {
   bad_time        | "the time should be like 2027-01-07 09:30:00, or a whole number"
   mixed_times     | "some times are dates and some are numbers, so they can't be compared"
   bad_attempt     | "the attempt should be a whole number"
+  early_retry     | "this is a first attempt by its time, but a retry by its number"
 }
 
 pub data Invalid { line: Int, mistake: Mistake }
@@ -151,6 +153,10 @@ pub fn read(text: Str) -> Gradebook {
     fail Invalid { line: 1, mistake: :missing_column }
   }
 
+  if rows.names.has("time") and rows.names.has("timestamp") {
+    fail Invalid { line: 1, mistake: :two_times }
+  }
+
   var parser = Parser {}, all = List<Attempt>()
   while rows.next() {
     invariant every kept in all {
@@ -164,5 +170,10 @@ pub fn read(text: Str) -> Gradebook {
   }
 
   if all.is_empty() { fail Invalid { line: 1, mistake: :no_attempts } }
-  Gradebook(parser.exercises.numbers.keys(), parser.learners.numbers.size, all)
+  book = Gradebook(parser.exercises.numbers.keys(), parser.learners.numbers.size, all)
+  if attempts.find_numbered_retry(book.attempts, all) is some(retry) {
+    fail Invalid { line: retry.line(), mistake: :early_retry }
+  }
+
+  book
 }

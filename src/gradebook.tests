@@ -36,6 +36,11 @@ test "equal times go by the attempt's number, and then by the row" {
     == [false]
 }
 
+test "attempts may be numbered afresh when a learner starts the course again" {
+  expect results("learner,exercise,passed,time,attempt\na,x,0,1,1\na,x,1,2,2\na,x,1,3,1\n")
+    == [false]
+}
+
 test "a bad row is refused with its line" {
   (row, mistake) = each(
     (" ,x,1,1,1", Mistake.blank_learner),
@@ -60,31 +65,42 @@ expect read("learner,exercise,passed\n") fails Invalid { mistake: :no_attempts, 
 
 data TimedRow { row: Row, day: Few, number: Few }
 
-test "a row counts just when no row of that learner and exercise is earlier" (rows: [TimedRow]) {
-  if rows.is_empty() { return }
+test "a row counts just when no row of that learner and exercise is earlier" (drawn: [TimedRow]) {
+  if drawn.is_empty() { return }
+
+  // With 6, the numbers always agree with the days.
+  per_day = each(0, 6)
+  rows = drawn.map(timed => (timed.row, timed.day, per_day * timed.day + timed.number))
   var text = "attempt,passed,exercise,time,learner\n"
-  for TimedRow { row, day, number } in rows {
+  for (row, day, number) in rows {
     text += "{number},{row.passed},Task {row.exercise},2027-01-1{day},kid-{row.learner}\n"
   }
 
-  book = read(text)
-  expect book.learner_count == Set.of(rows.map(timed => timed.row.learner)).size
-  for at, timed in rows {
-    rivals = List
-      .filled_by(rows.size, other => other)
-      .filter(
-        other => rows[other].row.learner == timed.row.learner
-          and rows[other].row.exercise == timed.row.exercise
-      )
-    is_first = rivals.all(
-      other => (timed.day, timed.number, at) <= (rows[other].day, rows[other].number, other)
-    )
-    counted = book.attempts.filter(attempt => attempt.when.2 == at + 2)
-    expect counted.size == Int(is_first)
-    for attempt in counted {
-      expect book.exercises[attempt.exercise] == "Task {timed.row.exercise}"
-      expect attempt.passed == timed.row.passed
+  var first_lines = List<Int>(), contradicted = List<Int>()
+  for at, (row, day, number) in rows {
+    var is_first = true, is_numbered_first = true
+    for other_at, (other, other_day, other_number) in rows {
+      if other.learner != row.learner or other.exercise != row.exercise { continue }
+      if (other_day, other_number, other_at) < (day, number, at) { is_first = false }
+      if other_number < number { is_numbered_first = false }
     }
+
+    if is_first { first_lines.push(at + 2) }
+    if is_first and not is_numbered_first { contradicted.push(at + 2) }
+  }
+
+  book = read(text) catch Invalid(e) {
+    expect e.mistake == :early_retry and contradicted.has(e.line)
+    return
+  }
+
+  expect contradicted.is_empty()
+  expect book.learner_count == Set.of(drawn.map(timed => timed.row.learner)).size
+  expect book.attempts.map(attempt => attempt.line()).sorted() == first_lines
+  for attempt in book.attempts {
+    row = drawn[attempt.line() - 2].row
+    expect book.exercises[attempt.exercise] == "Task {row.exercise}"
+    expect attempt.passed == row.passed
   }
 }
 
