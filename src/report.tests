@@ -45,3 +45,21 @@ test "a cliff could be chance unless ten learners are behind it" {
     text(panels.of(book, order), order, 1).cut_text("Group 2 of 2").1 else panic("two groups")
   expect says(harder, "Cliff: This ruler is above group 1's", ": {count} learners", confidence)
 }
+
+fn report_of(rows: Str) -> Text {
+  book = grid(rows)
+  order = course.from_list(book.exercises, book.exercises.join("\n"))
+  text(panels.of(book, order), order, 1)
+}
+
+test "an exercise isn't too early because another class failed it" {
+  expect not report_of("10.. ".repeat(10) + "1.10 1.01").contains("Too early:")
+}
+
+test "an exercise isn't too early because learners who failed all that follows failed it too" {
+  expect not report_of("000 ".repeat(10) + ".10 .01").contains("Too early:")
+}
+
+test "one perfect learner doesn't turn a thousand fails into chance" {
+  expect says(report_of("010 001 ".repeat(500) + "111"), "Too early: ", "\"A\"", :sure)
+}
