@@ -1,3 +1,7 @@
+import ./course
+import ./gradebook
+import ./samples { random_rows, random_school }
+
 // A course with these difficulties, in this order.
 fn course_of(difficulties: [Logits], margin: Logits = 0.2) -> Panel {
   exercises = List.filled_by(
@@ -66,4 +70,27 @@ test "so may be one that only perfect learners passed" {
   expect too_early(Exercise(0, "", 1, [true, false], none, :top), later, 1) == :tentative
   expect too_early(Exercise(0, "", 1, [true, false], none, each(:bottom, :unknown)), later, 1)
     is none
+}
+
+test "beyond the top, the evidence is who failed it and passed something later" (seed: u32) {
+  // Each learner is there several times, so that there can be ten.
+  var text = "learner,exercise,passed\n"
+  for row in random_rows(seed) {
+    for twin in 0..=2 * row.learner { text += "{row.learner}-{twin},{row.exercise},{row.passed}\n" }
+  }
+
+  book = each(gradebook.read(text), random_school(seed))
+  for panel in panels.of(book, course.guess(book)) {
+    for shown in panel.exercises.filter(exercise => exercise.beyond() == :top) {
+      later = panel.exercises
+        .filter(other => other.position > shown.position and other.measure() is not none)
+        .map(other => other.number)
+      failed = book.attempts.filter(tried => tried.exercise == shown.number and not tried.passed)
+      passed = book.attempts.filter(tried => later.has(tried.exercise) and tried.passed)
+      both = failed.count(first => passed.any(second => second.learner == first.learner))
+      verdict = of(panel, 1).too_early.get(shown.position)
+      expect (verdict is not none) == (both > 0)
+      expect (verdict == :sure) == (both >= 10)
+    }
+  }
 }
