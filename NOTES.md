@@ -29,8 +29,7 @@
 - An exercise that everyone passed, or everyone failed, doesn't link two groups. It's shown once,
   with the ruler on which most of its learners have a skill.
 - Learners who passed or failed all that they tried on a ruler are counted beyond it, with no skill.
-- A finding with no margin to go by "could be chance" if fewer than ten learners are behind it. One
-  about an exercise that's "too hard to place" always could.
+- A cliff "could be chance" if fewer than ten learners are behind it.
 - A long name is cut short beside the ruler, and is whole in its tooltip.
 - `--out` refuses to replace a file that's named as an input, or that holds just what came by
   standard input.

@@ -34,7 +34,8 @@ has an even chance of passing it. A *jump* is one logit, unless `--jump` says ot
 
 - **Gap:** no exercise lies in a stretch of at least a jump.
 - **Too early:** an exercise is a jump harder than most of the next five on its ruler. One that's
-  beyond the top of the scale counts as harder than them all.
+  beyond the top of the scale counts as harder than them all, if someone who failed it passed a
+  later one on that ruler.
 - **Steep step:** an exercise is a jump above the hardest so far, leaving out any that came too early.
 - **A question mark** means that there are too few attempts to rule out chance.
 - **Beyond the scale:** everyone passed it or everyone failed it, so it has no difficulty. It's "too
@@ -65,11 +66,11 @@ Proved, for runs that get as far as a chart:
 - **Shared rulers.** Exercises have difficulties on the same ruler if learners link them in a circle,
   each failing one and passing the next. This relies on one fact about the graph library's answer,
   which is checked on every run.
-- **Findings.** Given a ruler's difficulties and margins, the gaps, steep steps and early exercises
-  that are found are exactly those that the rules above describe, each once.
+- **Findings.** Given a ruler's difficulties, margins and counts of learners, the gaps, steep steps
+  and early exercises that are found are exactly those that the rules above describe, each once.
 - **Chance.** A gap or a step "could be chance" just when its ends' margins meet. An early exercise
-  could be, unless it's both a jump above and clear of the margins of most of the next five, or ten
-  or more learners tried it and all failed.
+  could be, unless it's both a jump above and clear of the margins of most of the next five, or it's
+  beyond the top and ten or more who failed it passed a later one. Counting those is only tested.
 - **Rows.** The function that spreads the rows beside a ruler puts them a line apart, within the
   height that it's given. That names are drawn on those rows is only tested.
 

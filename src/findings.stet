@@ -37,14 +37,15 @@ pub fn gaps(difficulties: [Logits], jump: Jump) -> List<Gap> {
 // How many of the exercises that follow it on the ruler an exercise is compared with.
 const lookahead = 5
 
-// If ten learners all failed, the true pass rate is very unlikely to be above a quarter or so.
+// Between equally hard exercises, ten results all go a given way about once in 1,000 times.
 const sure_fails = 10
 
 // A finding is tentative if chance could explain it.
 pub type Confidence = sure | tentative
 
-// How sure it is that something is hard, when these learners all failed it.
-pub fn when_all_failed(learners: Int) -> Confidence {
+// How sure it is that one thing is harder than another, when these learners failed it and passed
+// the other, and nobody did the reverse.
+pub fn when_one_way(learners: Int) -> Confidence {
   claim (result is :tentative) == (learners < 10)
 
   if learners >= sure_fails { :sure } else { :tentative }
@@ -70,31 +71,32 @@ fn harder_than(exercise: Exercise, other: Measure, jump: Jump) -> Confidence? {
   match exercise.place {
     :on_scale(measure) if measure.difficulty - other.difficulty >= jump =>
       confidence(other, measure)
-    :everyone_failed => when_all_failed(exercise.tries)
-    :unmeasured(:top) => :tentative
-    :on_scale(_) | :everyone_passed | :unmeasured(_) => none
+    :everyone_failed | :unmeasured(:top) if exercise.passed_later > 0 =>
+      when_one_way(exercise.passed_later)
+    :on_scale(_) | :everyone_failed | :everyone_passed | :unmeasured(_) => none
   }
 }
 
 // An exercise comes too early if it's a jump harder than most of the next five. Asking for most
 // keeps one easy breather from making all that came before it look early. One that's beyond the top
-// counts as harder than them all.
+// counts as harder than them all, if someone who failed it passed a later one. Its fails alone
+// may only show who tried it.
 spec fn is_early(exercise: Exercise, later: [Measure], jump: Jump) -> Bool {
   next = later[..min(later.size, 5)]
   match exercise.place {
     :on_scale(measure) =>
       2 * next.count(other => measure.difficulty - other.difficulty >= jump) > next.size
-    :everyone_failed | :unmeasured(:top) => later.size > 0
+    :everyone_failed | :unmeasured(:top) => later.size > 0 and exercise.passed_later > 0
     :everyone_passed | :unmeasured(_) => false
   }
 }
 
 // It could be chance, unless most of those differences are beyond chance too, or ten learners or
-// more all failed it.
+// more failed one beyond the top and passed a later one.
 spec fn is_surely_early(exercise: Exercise, later: [Measure], jump: Jump) -> Bool {
   next = later[..min(later.size, 5)]
   :on_scale(measure) =
-    exercise.place else return exercise.passes == 0 and exercise.tries >= 10 and later.size > 0
+    exercise.place else return is_early(exercise, later, jump) and exercise.passed_later >= 10
   2 * next.count(
     other => measure.difficulty - other.difficulty >= jump and is_beyond_chance(other, measure)
   ) > next.size

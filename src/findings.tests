@@ -58,17 +58,19 @@ test "findings are tentative when margins meet" {
   expect found.too_early[2] == :tentative
 }
 
-test "an exercise that everyone failed is too early, unless nothing on the ruler follows it" {
+test "an exercise beyond the top is too early if those who failed it passed what follows" {
   later = [Measure { difficulty: 5, margin: 1 }]
-  expect too_early(Exercise(0, "", 1, [false; 10], none), later, 1) == :sure
-  expect too_early(Exercise(0, "", 1, [false; 9], none), later, 1) == :tentative
-  expect too_early(Exercise(0, "", 1, [false; 10], none), [], 1) is none
+  results = List.filled(20, false) + [each(false, true)]
+  expect too_early(Exercise(0, "", 1, results, none, :top, 10), later, 1) == :sure
+  expect too_early(Exercise(0, "", 1, results, none, :top, 9), later, 1) == :tentative
+  expect too_early(Exercise(0, "", 1, results, none, :top, 1), later, 1) == :tentative
+  expect too_early(Exercise(0, "", 1, results, none, :top, 0), later, 1) is none
+  expect too_early(Exercise(0, "", 1, results, none, :top, 10), [], 1) is none
 }
 
-test "so may be one that only perfect learners passed" {
+test "no other exercise off the scale is too early" {
   later = [Measure { difficulty: 5, margin: 1 }]
-  expect too_early(Exercise(0, "", 1, [true, false], none, :top), later, 1) == :tentative
-  expect too_early(Exercise(0, "", 1, [true, false], none, each(:bottom, :unknown)), later, 1)
+  expect too_early(Exercise(0, "", 1, [true, false], none, each(:bottom, :unknown), 1), later, 1)
     is none
 }
 

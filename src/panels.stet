@@ -30,6 +30,8 @@ pub type Exercise {
   pub readonly passes: Size,
   pub readonly tries: Size,
   pub readonly place: Place,
+  // How many of those who failed it passed an exercise that comes later, on its panel's ruler.
+  pub readonly passed_later: Size,
 }
   claim (@place is :everyone_passed) == (@passes == @tries)
   claim (@place is :everyone_failed) == (@passes == 0)
@@ -43,6 +45,7 @@ pub fn Exercise.new(
   results: [Bool],
   measure: Measure?,
   beyond: Beyond = :unknown,
+  passed_later: Size = 0,
 ) -> Exercise {
   require results.size > 0
   proved require results.size > 0
@@ -60,7 +63,7 @@ pub fn Exercise.new(
     :unmeasured(beyond)
   }
 
-  Exercise { number, name, position, passes, tries: results.size, place }
+  Exercise { number, name, position, passes, tries: results.size, place, passed_later }
 }
 
 pub fn Exercise.measure(self) -> Measure? {
@@ -165,6 +168,22 @@ fn which_end(attempts: [Attempt], fitted: fit.Fit) -> Beyond {
   if telling.passed { :bottom } else { :top }
 }
 
+// For each learner who passed anything on the ruler, the last position at which they did.
+fn find_last_passes(
+  fitted: fit.Fit,
+  order: Course,
+  by_exercise: Map<Size, List<Attempt>>,
+) -> Map<Size, Size> {
+  var last_passes = Map<Size, Size>()
+  for exercise in fitted.exercises.keys().sorted_by(number => order.positions[number]) {
+    for attempt in by_exercise[exercise] {
+      if attempt.passed { last_passes[attempt.learner] = order.positions[exercise] }
+    }
+  }
+
+  last_passes
+}
+
 fn find_cliffs(panels: [Panel], by_learner: Map<Size, List<Attempt>>) -> List<List<Cliff>> {
   // The panel of each exercise that has a measure.
   var rulers = Map<Size, Size>()
@@ -215,6 +234,7 @@ fn place_exercise(
   number: Size,
   own: [Attempt],
   fitted: fit.Fit,
+  last_passes: Map<Size, Size>,
   book: Gradebook,
   order: Course,
 ) -> Exercise {
@@ -224,13 +244,20 @@ fn place_exercise(
     result.place is :on_scale(_)
   }
 
+  position = order.positions[number]
+  passed_later = own.count(
+    attempt => not attempt.passed
+      and last_passes.get(attempt.learner) is some(last)
+      and last > position
+  )
   Exercise(
     number,
     book.exercises[number],
-    order.positions[number],
+    position,
     own.map(attempt => attempt.passed),
     fitted.exercises.get(number).map(estimate => to_measure(estimate)),
     which_end(own, fitted),
+    passed_later,
   )
 }
 
@@ -250,8 +277,10 @@ fn panel_of(
   claim if succeeds { is_panel_of(result, group, book, order) }
 
   fitted = fit.of(group.core)
-  exercises =
-    group.exercises.map(number => place_exercise(number, by_exercise[number], fitted, book, order))
+  last_passes = find_last_passes(fitted, order, by_exercise)
+  exercises = group.exercises.map(
+    number => place_exercise(number, by_exercise[number], fitted, last_passes, book, order)
+  )
   Panel(exercises, place_learners(group, fitted, by_learner))
 }
 

@@ -82,7 +82,7 @@ pub fn remarks(panel: Panel, found: Findings) -> List<Remark> {
     text =
       "This ruler is above group {cliff.easier_panel + 1}'s, by an amount that can't be measured"
     evidence = "{learners(cliff.learners)} passed there and failed here, and nobody did the reverse"
-    all.push(remark(:cliff, "{text}: {evidence}", findings.when_all_failed(cliff.learners)))
+    all.push(remark(:cliff, "{text}: {evidence}", findings.when_one_way(cliff.learners)))
   }
 
   for gap in found.gaps {

@@ -76,8 +76,10 @@ pub fn random_panel(seed: u32) -> Panel {
       if rng.chance(0.5) { results = List.filled(8 + rng.below(4), rng.chance(0.5)) }
     }
 
+    beyond = Beyond.all[rng.below(3)]
+    passed_later = rng.below(results.count(passed => not passed) + 1)
     exercises.push(
-      Exercise(number, "Task {number}", 2 * number + 1, results, measure, Beyond.all[rng.below(3)])
+      Exercise(number, "Task {number}", 2 * number + 1, results, measure, beyond, passed_later)
     )
   }
 
