@@ -24,6 +24,11 @@ test "most learners outvote one who went out of order" {
   expect guessed_order("adcb abcd abcd abc") == "abcd"
 }
 
+test "one learner who goes back doesn't move an exercise that few tried" {
+  expect guessed_order("abcde ".repeat(9) + "abde ".repeat(100) + "abdec") == "abcde"
+  expect guessed_order("abcde ".repeat(50) + "abdce acdebf") == "abcdef"
+}
+
 test "paths follow the times, and not the rows" {
   expect guess(gradebook.read("learner,exercise,passed,time\na,late,1,2\na,early,1,1\n")).positions
     == [2, 1]
