@@ -25,6 +25,8 @@
 - A line that's repeated in a course list is only quoted if it's a tried exercise's name.
 - Times are compared to the microsecond.
 - A time with no zone is UTC. One file can't mix dates and numbers as its times.
+- Where learners' paths don't settle the guessed order, the exercise that was tried first comes first.
+  A majority is only overruled if majorities form a circle.
 - A course list has to name each tried exercise once. Untried ones keep their numbers, but aren't shown.
 - An exercise that everyone passed, or everyone failed, doesn't link two groups. It's shown once,
   with the ruler on which most of its learners have a skill.

@@ -26,7 +26,8 @@ as `date`, are ignored. The time is *when* it was tried, and not how long it too
 if it has both `time` and `timestamp`, or if an earliest attempt has a higher number than a later one.
 
 `--course` names a file with the exercises in order, one on each line. Without it, the order is
-guessed from the learners' paths, so give it if your rows are out of order and have no times.
+guessed: of two exercises, the earlier is the one that most of those who tried both took first. So
+give it if your rows are out of order, and have no times or only the day.
 
 ## Reading the chart
 The unit is the logit, and 0 is the ruler's average exercise. A learner who is level with an exercise

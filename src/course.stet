@@ -1,5 +1,7 @@
 // The order of the course's exercises.
+import graph
 import unicode
+import ./attempts { Attempt }
 import ./gradebook { Gradebook }
 
 // `positions` has each exercise's place in the course, counting from 1.
@@ -37,27 +39,71 @@ pub fn from_list(exercises: [Text], list: Str) -> Course {
   Course { positions, is_guessed: false }
 }
 
-// How learners arrived at an exercise, and where they went next.
-data Traffic { learners: Int = 0, from_unplaced: Int = 0, onward: Map<Size, Int> = Map() }
+// An exercise that most of those who tried both came to after another, and by how many learners.
+data Follower { exercise: Size, majority: Int }
 
-// Guesses the order from the paths that learners took. The next exercise is always the one that the
-// smallest share of its learners came to from an exercise that's still unplaced, so a few who skip
-// or go back don't upset it. Ties go to the one that was tried first.
+// Lists each exercise's followers. The attempts have to be in the order that they were made.
+fn find_followers(in_order: [Attempt], book: Gradebook) -> List<List<Follower>> {
+  var own_paths = List.filled(book.learner_count, List<Size>())
+  for attempt in in_order { own_paths[attempt.learner].push(attempt.exercise) }
+
+  // Most learners share a path, which then only has to be walked once.
+  var learners_on = Map<List<Size>, Int>()
+  for path in own_paths { learners_on.increment(path) }
+  paths = learners_on.entry_list()
+
+  var visits = List.filled(book.exercises.size, List<(Size, Size)>())
+  for index, path in paths {
+    for step, exercise in path.key { visits[exercise].push((index, step)) }
+  }
+
+  visits.map(own => {
+    var leads = List.filled(book.exercises.size, 0)
+    for (index, step) in own {
+      path = paths[index]
+      for earlier in path.key[..step] { leads[earlier] -= path.value }
+      for later in path.key[step + 1..] { leads[later] += path.value }
+    }
+
+    var followers = List<Follower>()
+    for exercise, majority in leads {
+      if majority > 0 { followers.push(Follower { exercise, majority }) }
+    }
+
+    followers
+  })
+}
+
+// The majorities by which an exercise follows those that are still unplaced. A majority is disputed
+// if others lead back around in a circle, so that no order can suit them all.
+data Objections { undisputed: Int = 0, disputed: Int = 0 }
+
+Objections is Ordered
+
+fn Objections.add(edit self, majority: Int, is_disputed: Bool) {
+  if is_disputed { @disputed += majority } else { @undisputed += majority }
+}
+
+// Guesses the order from the paths that learners took. The next exercise is always the one with the
+// least objections, so only a disputed majority is ever overruled. Ties go to the one that was
+// tried first.
 pub fn guess(book: Gradebook) -> Course {
   claim result.positions.size == book.exercises.size
 
-  var traffic = Map<Size, Traffic>(), latest = Map<Size, Size>()
-  for attempt in book.attempts.sorted_by(attempt => attempt.when) {
-    traffic.get_or_insert(attempt.exercise, Traffic {}).learners += 1
-    if latest.get(attempt.learner) is some(previous) {
-      traffic[attempt.exercise].from_unplaced += 1
-      traffic[previous].onward.increment(attempt.exercise)
-    }
+  in_order = book.attempts.sorted_by(attempt => attempt.when)
+  followers = find_followers(in_order, book)
+  successors = followers.map(own => own.map(follower => Int(follower.exercise)))
+  circles = graph.Graph.of_lists(successors).strongly_connected_components().labels
 
-    latest[attempt.learner] = attempt.exercise
+  var objections = List.filled(followers.size, Objections {})
+  for leader, own in followers {
+    for Follower { exercise, majority } in own {
+      objections[exercise].add(majority, circles[leader] == circles[exercise])
+    }
   }
 
-  var positions = List.filled(book.exercises.size, Size(0)), waiting = traffic.keys()
+  var positions = List.filled(book.exercises.size, Size(0))
+  var waiting = Set.of(in_order.map(attempt => attempt.exercise)).keys()
   for position in 1..positions.size + 1 {
     invariant positions.size == book.exercises.size and waiting.all_distinct(exercise => exercise)
     invariant every exercise in waiting { exercise >= positions.size or positions[exercise] == 0 }
@@ -66,12 +112,12 @@ pub fn guess(book: Gradebook) -> Course {
       given < position and every b in 0..a { given == 0 or given != positions[b] }
     }
 
-    best = waiting.find_min_by(
-      exercise => F64(traffic[exercise].from_unplaced) / F64(traffic[exercise].learners)
-    )
+    best = waiting.find_min_by(exercise => objections[exercise])
     next = waiting.remove(best else panic("every exercise was tried"))
     positions[next] = position
-    for later, count in copy traffic[next].onward { traffic[later].from_unplaced -= count }
+    for Follower { exercise, majority } in followers[next] {
+      objections[exercise].add(-majority, circles[next] == circles[exercise])
+    }
   }
 
   Course { positions, is_guessed: true }

@@ -31,6 +31,10 @@ test "one learner who goes back doesn't move an exercise that few tried" {
   expect guessed_order("abcde ".repeat(50) + "abdce acdebf") == "abcdef"
 }
 
+test "a circle is broken at its smallest majority, and what follows it stays behind it" {
+  expect guessed_order("cab ".repeat(20) + "bca ".repeat(30) + "abc ".repeat(40) + "abcd") == "abcd"
+}
+
 test "paths follow the times, and not the rows" {
   expect guess(gradebook.read("learner,exercise,passed,time\na,late,1,2\na,early,1,1\n")).positions
     == [2, 1]
