@@ -1,12 +1,20 @@
 # Notes
 
 ## Open questions
+- Do first attempts decide who goes on, by a pass mark or because learners quit after a fail? Then
+  later exercises look too hard, by enough to show a step that isn't there (README.md says how much).
+  A marginal fit would allow for that, but would be misled where this one isn't: when learners are
+  sorted by skill that the file doesn't show. Which is true of the school?
 - The spec doesn't say how wide a gap is, or when an exercise is too early. Both use one logit here,
   which takes a learner from an even chance to 27%.
 - The spec doesn't say where the course's order comes from. It's taken from the order in which
   learners met the exercises, unless the teacher gives a list.
-- Learners who quit because they've just failed are outside the Rasch model, and stretch the ruler
-  (README.md says how much). Nothing corrects for that. Should it?
+- A learner's earliest row counts even if it's numbered 2, as when an export starts in mid-term. And
+  with only a column such as `date`, a file that's newest first counts the last attempts. Should
+  such files be refused?
+- A wall at the end of the course isn't highlighted, since it has no difficulty and nothing follows
+  it. If only learners who passed all else tried it, and a few passed, it "can't be placed". Should
+  it be reported as a cliff? And exercises above a cliff are never too early for those below it.
 
 ## Rules that always hold
 1. Only a learner's first attempt at an exercise counts. Retrying changes nothing.
@@ -29,11 +37,12 @@
   A majority is only overruled if majorities form a circle.
 - A course list has to name each tried exercise once. Untried ones keep their numbers, but aren't shown.
 - An exercise that everyone passed, or everyone failed, doesn't link two groups. It's shown once,
-  with the ruler on which most of its learners have a skill.
+  with the ruler on which most of its learners have a skill. A class with no ruler of its own is
+  shown beside one that it shares any exercise with, off the scale.
 - Learners who passed or failed all that they tried on a ruler are counted beyond it, with no skill.
 - A cliff "could be chance" if fewer than ten learners are behind it.
 - A long name is cut short beside the ruler, and is whole in its tooltip.
 - `--out` refuses to replace a file that's named as an input, or that holds just what came by
   standard input.
 - The exit code is 1 for input that can't be used, and 2 for a wrong option or a file that can't be
-  read or written.
+  read or written, which includes a course list that isn't UTF-8.

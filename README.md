@@ -44,17 +44,23 @@ has an even chance of passing it. A *jump* is one logit, unless `--jump` says ot
 - **Groups** get separate rulers unless their results link them both ways. A **cliff** is a link
   that runs one way, so that one ruler is above another by an unknown amount.
 
-The fit, by conditional maximum likelihood, isn't misled when weaker learners leave. But leaving
-*right after a fail* stretches the ruler: in simulations, by about a tenth if one fail in ten ends a
-learner's course, and by a third if three in ten do. Margins are approximate.
+The fit, by conditional maximum likelihood, isn't misled when weaker learners leave. But it is if
+*the first attempts themselves* decide who goes on, and the chart gives no warning. In simulations:
+- If a lesson is unlocked by passing four of the first five exercises, it looks about a logit too
+  hard, which can show as a gap and a steep step. With seven of ten, it's 0.4.
+- If one fail in ten ends a learner's course, the ruler stretches by about a tenth, and if three in
+  ten do, by a third. If every fail does, there's no ruler.
 
-Ten million attempts at 100 exercises take about 10 seconds. 3,000 exercises on one ruler take two minutes.
+Margins are approximate, and don't allow for that.
+
+Ten million attempts at 100 exercises take 5 to 20 seconds and 3.3 GB. 3,000 exercises on one ruler
+take two minutes, and twice as many take eight times as long.
 
 ## What's proved, and what's tested
 Proved, for runs that get as far as a chart:
 - **First attempts.** Of the rows that were parsed, exactly one counts for each learner and exercise,
-  and it's the earliest. A row that can't be parsed stops the command. Splitting the file into rows,
-  and reading their cells and times, are only tested.
+  and it's the earliest, and none has a lower attempt number. A row that can't be parsed stops the
+  command. Splitting the file into rows, and reading their cells and times, are only tested.
 - **Every exercise, once.** Each tried exercise is in exactly one group, with its own name and
   position, and its counts are of all its first attempts and no others. No two share a position.
   That the positions follow `--course`, or the learners' paths, is only tested.

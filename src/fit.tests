@@ -83,6 +83,21 @@ test "if learners quit after a fail, the ruler stretches a little and keeps its 
   expect 1.0 < (fit.exercises[11].difficulty - fit.exercises[0].difficulty) / 4.4 < 1.15
 }
 
+// So is a pass mark for going on. All ten exercises here are equally hard.
+test "if a lesson is unlocked by passing four of five, it looks about a logit too hard" {
+  var rng = random.new(1), rows = ""
+  for _ in 0..10_000 {
+    chance = 1.0 / (1.0 + (-1.5 * rng.normal()).exp())
+    row = List.filled_by(10, _ => "{Int(rng.chance(chance))}").join("")
+    rows += if row[..5].count("1") >= 4 { "{row} " } else { "{row[..5]} " }
+  }
+
+  fit = of(groups.split(grid("1111111111 {rows}"))[0].core)
+  for at, estimate in fit.exercises {
+    expect estimate.difficulty.is_near(if at < 5 { -0.5 } else { 0.5 }, 0.15)
+  }
+}
+
 test "the truth is within two standard errors about 95 times in 100" {
   var hits = 0
   for seed in 0..125 {
