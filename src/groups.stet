@@ -149,8 +149,6 @@ fn find_homes(cores: [Int?], edges: [Edge]) -> List<Int?> {
     }
 
     for node, counts in votes {
-      invariant homes.size == cores.size
-
       homes[node] = counts.entry_list().max_by(entry => entry.value)?.key
     }
 

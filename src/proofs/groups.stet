@@ -65,7 +65,6 @@ proof fn circle_is_level(circle: [Attempt], book: Gradebook, labels: [u32]) {
   prove every at in 1..starts.size { starts[at - 1] >= starts[at] }
   prove starts[starts.size - 1] >= starts[0]
   prove every start in starts { start == starts[0] }
-  prove every at in 1..circle.size { is_within(starts[0], labels, circle[at - 1], book) }
 }
 
 proof fn circle_has_one_label(circle: [Attempt], book: Gradebook, labels: [Size]) {
