@@ -1,20 +1,7 @@
 # Notes
 
 ## Open questions
-- Do first attempts decide who goes on, by a pass mark or because learners quit after a fail? Then
-  later exercises look too hard, by enough to show a step that isn't there (README.md says how much).
-  A marginal fit would allow for that, but would be misled where this one isn't: when learners are
-  sorted by skill that the file doesn't show. Which is true of the school?
-- The spec doesn't say how wide a gap is, or when an exercise is too early. Both use one logit here,
-  which takes a learner from an even chance to 27%.
-- The spec doesn't say where the course's order comes from. It's taken from the order in which
-  learners met the exercises, unless the teacher gives a list.
-- A learner's earliest row counts even if it's numbered 2, as when an export starts in mid-term. And
-  with only a column such as `date`, a file that's newest first counts the last attempts. Should
-  such files be refused?
-- A wall at the end of the course isn't highlighted, since it has no difficulty and nothing follows
-  it. If only learners who passed all else tried it, and a few passed, it "can't be placed". Should
-  it be reported as a cliff? And exercises above a cliff are never too early for those below it.
+None.
 
 ## Rules that always hold
 1. Only a learner's first attempt at an exercise counts. Retrying changes nothing.
@@ -40,7 +27,10 @@
   with the ruler on which most of its learners have a skill. A class with no ruler of its own is
   shown beside one that it shares any exercise with, off the scale.
 - Learners who passed or failed all that they tried on a ruler are counted beyond it, with no skill.
+- An exercise above a cliff is never too early for those below it.
 - A cliff "could be chance" if fewer than ten learners are behind it.
+- Whenever a learner lacks a first attempt at an exercise that's shown, even in another group, the
+  report and the chart caution that later exercises may look too hard.
 - A long name is cut short beside the ruler, and is whole in its tooltip.
 - `--out` refuses to replace a file that's named as an input, or that holds just what came by
   standard input.
