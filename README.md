@@ -45,7 +45,8 @@ has an even chance of passing it. A *jump* is one logit, unless `--jump` says ot
   that runs one way, so that one ruler is above another by an unknown amount.
 
 The fit, by conditional maximum likelihood, isn't misled when weaker learners leave. But it is if
-*the first attempts themselves* decide who goes on, and the chart gives no warning. In simulations:
+*the first attempts themselves* decide who goes on. The file can't show that, so there's a caution
+unless everyone tried everything. In simulations:
 - If a lesson is unlocked by passing four of the first five exercises, it looks about a logit too
   hard, which can show as a gap and a steep step. With seven of ten, it's 0.4.
 - If one fail in ten ends a learner's course, the ruler stretches by about a tenth, and if three in

@@ -14,14 +14,20 @@ pub fn signed(value: Logits) -> Text {
 
 pub fn learners(count: Int) -> Text { count.with_noun("learner", "learners") }
 
+fn count_learners(all: [Panel]) -> Int { all.sum(panel => panel.learners.count()) }
+
+fn count_exercises(all: [Panel]) -> Int { all.sum(panel => panel.exercises.size) }
+
+fn count_tries(all: [Panel]) -> Int {
+  all.sum(panel => panel.exercises.sum(exercise => exercise.tries))
+}
+
 fn size_of(all: [Panel]) -> Text {
-  exercises = all.sum(panel => panel.exercises.size).with_noun("exercise", "exercises")
-  "{learners(all.sum(panel => panel.learners.count()))}, {exercises}"
+  "{learners(count_learners(all))}, {count_exercises(all).with_noun("exercise", "exercises")}"
 }
 
 pub fn totals(all: [Panel]) -> Text {
-  tries = all.sum(panel => panel.exercises.sum(exercise => exercise.tries))
-  "{size_of(all)}, {tries.with_noun("first attempt", "first attempts")}"
+  "{size_of(all)}, {count_tries(all).with_noun("first attempt", "first attempts")}"
 }
 
 pub fn group_heading(all: [Panel], at: Size) -> Text {
@@ -39,6 +45,12 @@ pub fn cautions(all: [Panel], order: Course) -> List<Text> {
 
   if order.is_guessed {
     lines.push("The course's order was guessed from the learners' paths. To set it, use --course.")
+  }
+
+  if count_tries(all) < count_learners(all) * count_exercises(all) {
+    lines.push(
+      "If first attempts decide who goes on, by a pass mark or by quitting, later exercises look too hard."
+    )
   }
 
   lines

@@ -1,4 +1,5 @@
-import ./samples { grid, random_panel }
+import ./gradebook
+import ./samples { csv_of, grid, random_panel, random_rows }
 
 // Whether a line has this start and this part, and says that it could be chance just if it could.
 fn says(report: Str, start: Str, part: Str, confidence: Confidence) -> Bool {
@@ -62,4 +63,22 @@ test "an exercise isn't too early because learners who failed all that follows f
 
 test "one perfect learner doesn't turn a thousand fails into chance" {
   expect says(report_of("010 001 ".repeat(500) + "111"), "Too early: ", "\"A\"", :sure)
+}
+
+const goes_on = "\nIf first attempts decide who goes on"
+
+test "one missing attempt is enough to caution about who goes on, even in another group" {
+  expect not report_of("101 011").contains(goes_on)
+  expect report_of(each("101 01.", "10.. 01.. ..10 ..01")).contains(goes_on)
+}
+
+test "the caution about who goes on is given unless everyone tried everything" (seed: u32) {
+  rows = random_rows(seed)
+    .map(row => samples.Row { ..row, learner: row.learner % 3, exercise: row.exercise % 4 })
+  is_complete = rows.all(
+    a => rows.all(b => rows.any(row => row.learner == a.learner and row.exercise == b.exercise))
+  )
+  book = gradebook.read(csv_of(rows))
+  order = course.guess(book)
+  expect text(panels.of(book, order), order, 1).contains(goes_on) == not is_complete
 }
