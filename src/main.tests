@@ -174,3 +174,101 @@ test "nothing that's printed or saved depends on the learners' ids" (seed: u32) 
     expect read_file("a.svg") == read_file("b.svg")
   })
 }
+
+// Checks the whole report, and that the chart has each of its cautions and walls.
+fn check_report(attempts: Str, list: Str, expected: Str) {
+  with_tool(() => {
+    write_file("in.csv", attempts)
+    write_file("order", list)
+    expect run_command("in.csv --course order -o c.svg")
+      == CommandResult { exit_code: 0, stdout: "{expected}\n" }
+    picture = read_file("c.svg") else panic("it's saved")
+    words = picture.replace("&#39;", "'").replace("&quot;", "\"")
+    for line in expected.cut_text("\n\n").0.lines() { expect words.contains(">{line}<") }
+    for line in expected.lines() {
+      if line.strip_prefix("Wall: ") is some(wall) { expect words.contains(">{wall}<") }
+    }
+  })
+}
+
+// Like `check_report`, for a grid of results as in `samples.grid`, with these names for its
+// columns.
+fn check_grid(names: [Str], rows: Str, expected: Str) {
+  var attempts = "learner,exercise,passed\n"
+  for attempt in samples.grid(rows).attempts {
+    attempts += "k{attempt.learner + 1},{names[attempt.exercise]},{Int(attempt.passed)}\n"
+  }
+
+  check_report(attempts, names.join("\n"), expected)
+}
+
+test "a last exercise that everyone failed is a wall" with scenarios {
+  check_grid(["Print", "Loops", "Boss"], "100 100 010 " + "110 ".repeat(9), """
+    12 learners, 3 exercises, 36 first attempts
+
+    #  Exercise       Difficulty    Passed
+    1  Print         -0.35 ±1.22  11 of 12
+    2  Loops         +0.35 ±1.22  10 of 12
+    3  Boss      everyone failed   0 of 12
+
+    Wall: "Boss" was failed by 10 of 10 who passed "Loops".
+    """)
+}
+
+test "three fails in four make a wall of an exercise that can't be placed" with scenarios {
+  check_grid(
+    ["Print", "Loops", "Boss"],
+    "10. 10. 01. 110 110 110 111",
+    """
+      7 learners, 3 exercises, 18 first attempts
+      If first attempts decide who goes on, by a pass mark or by quitting, later exercises look too hard.
+
+      #  Exercise       Difficulty  Passed
+      1  Print         -0.35 ±1.22  6 of 7
+      2  Loops         +0.35 ±1.22  5 of 7
+      3  Boss      can't be placed  1 of 4
+
+      Wall: "Boss" was failed by 3 of 4 who passed "Loops". This could be chance.
+      """,
+  )
+}
+
+test "two fails in three don't make a wall" with scenarios {
+  check_grid(
+    ["Print", "Loops", "Boss"],
+    "10. 10. 01. 110 110 111",
+    """
+      6 learners, 3 exercises, 15 first attempts
+      If first attempts decide who goes on, by a pass mark or by quitting, later exercises look too hard.
+
+      #  Exercise       Difficulty  Passed
+      1  Print         -0.35 ±1.22  5 of 6
+      2  Loops         +0.35 ±1.22  4 of 6
+      3  Boss      can't be placed  1 of 3
+
+      No gaps, no steep steps, and nothing comes too early.
+      """,
+  )
+}
+
+test "walls follow the other findings, and what's too early isn't one" with scenarios {
+  check_grid(
+    ["Print", "Maze", "Loops", "Boss", "Finale"],
+    "10000 10000 00100 101.0",
+    """
+      4 learners, 5 exercises, 19 first attempts
+      If first attempts decide who goes on, by a pass mark or by quitting, later exercises look too hard.
+
+      #  Exercise       Difficulty  Passed
+      1  Print         -0.35 ±1.22  3 of 4
+      2  Maze      everyone failed  0 of 4
+      3  Loops         +0.35 ±1.22  2 of 4
+      4  Boss      everyone failed  0 of 3
+      5  Finale    everyone failed  0 of 4
+
+      Too early: "Maze" is much harder than what follows it. This could be chance.
+      Wall: "Boss" was failed by 1 of 1 who passed "Loops". This could be chance.
+      Wall: "Finale" was failed by 2 of 2 who passed "Loops". This could be chance.
+      """,
+  )
+}
