@@ -1,5 +1,5 @@
-import ./gradebook
-import ./samples { csv_of, grid, random_panel, random_rows }
+import ./gradebook { Gradebook }
+import ./samples { csv_of, grid, random_course, random_panel, random_rows, random_school }
 
 // Whether a line has this start and this part, and says that it could be chance just if it could.
 fn says(report: Str, start: Str, part: Str, confidence: Confidence) -> Bool {
@@ -81,4 +81,40 @@ test "the caution about who goes on is given unless everyone tried everything" (
   book = gradebook.read(csv_of(rows))
   order = course.guess(book)
   expect text(panels.of(book, order), order, 1).contains(goes_on) == not is_complete
+}
+
+// The line for this exercise if it's a wall, worked out from the attempts in the ticket's words.
+fn wall_line(shown: Exercise, panel: Panel, book: Gradebook, jump: Jump) -> Text? {
+  early = findings.of(panel, jump).too_early
+  if not ["everyone failed", "too hard to place", "can't be placed"].has(place(shown)) {
+    return none
+  }
+
+  if early.has(shown.position) { return none }
+  hardest = try panel.exercises
+    .filter(other => other.position < shown.position and not early.has(other.position))
+    .filter(other => other.measure() is not none)
+    .max_by(other => ((other.measure() else panic("it's on the ruler")).difficulty, other.position))
+  ready = book.attempts
+    .filter(attempt => attempt.exercise == hardest.number and attempt.passed)
+    .map(attempt => attempt.learner)
+  tried =
+    book.attempts.filter(attempt => attempt.exercise == shown.number and ready.has(attempt.learner))
+  failed = tried.count(attempt => not attempt.passed)
+  if tried.is_empty() or F64(failed) / F64(tried.size) < 0.75 { return none }
+  doubt = if failed < 10 { " This could be chance." } else { "" }
+  "Wall: \"{shown.name}\" was failed by {failed} of {tried.size} who passed \"{hardest.name}\".{doubt}"
+}
+
+test "each group's findings end with its walls, and nothing else is called one" (seed: u32) {
+  book = each(random_course(seed), random_school(seed))
+  jump: Jump = each(0.3, 1)
+  order = course.from_list(book.exercises, book.exercises.sorted().join("\n"))
+  all = panels.of(book, order)
+  for at, section in text(all, order, jump).split_text("\nGroup ").list().last_items(all.size) {
+    walls = all[at].exercises.filter_map(shown => wall_line(shown, all[at], book, jump))
+    expect section.count("Wall") == walls.size
+    expect section.trim().ends_with(walls.join("\n"))
+    expect walls.is_empty() or not section.contains("No gaps")
+  }
 }

@@ -86,3 +86,22 @@ pub fn random_panel(seed: u32) -> Panel {
   skills = List.filled_by(2 + rng.below(20), _ => Logits.units(rng.below(2 * reach) - reach))
   Panel(exercises, Learners { skills })
 }
+
+// A course of eight exercises, in the order of their numbers. Some are skipped, some are failed by
+// most or all, and some are only open to those who have failed nothing yet.
+pub fn random_course(seed: u32) -> Gradebook {
+  var rng = random.new(seed), text = "learner,exercise,passed\n"
+  chances = List.filled_by(8, at => [0.9, 0.7, 0.7, 0.2, 0.0][rng.below(min(2 + at, 5))])
+  are_locked = List.filled_by(8, at => rng.chance(0.1 * F64(at)))
+  for learner in 0..=rng.below(60) {
+    var has_failed = false
+    for exercise, chance in chances {
+      if exercise > 0 and (rng.chance(0.1) or (are_locked[exercise] and has_failed)) { continue }
+      passed = rng.chance(chance)
+      if not passed { has_failed = true }
+      text += "{learner},Task {exercise},{passed}\n"
+    }
+  }
+
+  gradebook.read(text)
+}
