@@ -8,7 +8,8 @@ None.
 2. An exercise that everyone passed, or everyone failed, is shown beyond the scale with no number.
 3. Groups with no exercise linking them are never on the same ruler.
 4. A late exercise doesn't look easy just because only strong learners reached it.
-5. Every gap, steep step and exercise that comes too early is highlighted, and nothing else is.
+5. Every gap, steep step, wall and exercise that comes too early is highlighted, and nothing else is.
+   No wall gets a difficulty.
 6. Every exercise that was tried is named, and no name on a ruler covers another.
 7. No learner's id appears in anything that the command prints or saves.
 
@@ -29,6 +30,9 @@ None.
 - Learners who passed or failed all that they tried on a ruler are counted beyond it, with no skill.
 - An exercise above a cliff is never too early for those below it.
 - A cliff "could be chance" if fewer than ten learners are behind it.
+- If two exercises tie as the hardest so far, a steep step or a wall goes by the later one.
+- A wall counts everyone who passed that exercise and tried the wall, even those with no skill.
+  Walls follow their own group's other findings, in the course's order.
 - Whenever a learner lacks a first attempt at an exercise that's shown, even in another group, the
   report and the chart caution that later exercises may look too hard.
 - A long name is cut short beside the ruler, and is whole in its tooltip.

@@ -38,6 +38,8 @@ has an even chance of passing it. A *jump* is one logit, unless `--jump` says ot
   beyond the top of the scale counts as harder than them all, if someone who failed it passed a
   later one on that ruler.
 - **Steep step:** an exercise is a jump above the hardest so far, leaving out any that came too early.
+- **Wall:** an exercise is beyond the top or "can't be placed", and isn't too early. And of those who
+  tried it and passed the hardest so far on its ruler, at least three in four failed it.
 - **A question mark** means that there are too few attempts to rule out chance.
 - **Beyond the scale:** everyone passed it or everyone failed it, so it has no difficulty. It's "too
   hard to place" or "too easy to place" if that's true of just the learners who are on the ruler.
@@ -76,6 +78,8 @@ Proved, for runs that get as far as a chart:
   which is checked on every run.
 - **Findings.** Given a ruler's difficulties, margins and counts of learners, the gaps, steep steps
   and early exercises that are found are exactly those that the rules above describe, each once.
+- **Walls.** The walls that are found are exactly those that the rule describes, with the right counts
+  of first attempts, and none has a difficulty. One could be chance just when fewer than ten failed.
 - **Chance.** A gap or a step "could be chance" just when its ends' margins meet. An early exercise
   could be, unless it's both a jump above and clear of the margins of most of the next five, or it's
   beyond the top and ten or more who failed it passed a later one. Counting those is only tested.

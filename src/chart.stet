@@ -57,6 +57,7 @@ table color_of(kind: report.Kind) -> svg.Color {
   :cliff or :gap => :gap_ink
   :steep_step    => :steep
   :too_early     => :early
+  :wall          => :wall
 }
 
 fn draw_remark(remark: report.Remark) -> Block {

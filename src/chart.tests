@@ -1,6 +1,6 @@
 import ./gradebook { Gradebook }
 import ./panels { Logits }
-import ./samples { csv_of, grid, random_panel, random_rows, random_school }
+import ./samples { csv_of, grid, random_course, random_panel, random_rows, random_school }
 
 fn chart_of(book: Gradebook) -> Text {
   order = course.guess(book)
@@ -231,5 +231,24 @@ test "each finding is highlighted in its place, and nothing else is" (seed: u32)
     expect name.has_fill(:early) == (verdict is not none)
     expect tags.first_where(tag => (tag.y() - name.y()).abs() <= 1)?.words()
       == verdict.map(confidence => if confidence is :sure { "too early" } else { "too early?" })
+  }
+}
+
+test "each wall is tagged beside its name, with no difficulty, and nothing else is" (seed: u32) {
+  book = random_course(seed)
+  for panel in panels.of(book, course.guess(book)) + [random_panel(seed)] {
+    walls = findings.of(panel, 1).walls
+    shapes = shapes_of(panel, 1)
+    tags = shapes.filter(shape => shape.words()?.starts_with("wall") == true)
+    expect tags.size == walls.size
+    expect shapes.count(shape => shape.words() == "Wall") == walls.size
+    for exercise in panel.exercises {
+      at = find_name(shapes, exercise.name)
+      wall = walls.get(exercise.position)
+      expect shapes[at].has_fill(:wall) == (wall is not none)
+      expect tags.first_where(tag => (tag.y() - shapes[at].y()).abs() <= 1)?.words()
+        == wall.map(found => if found.failures >= 10 { "wall" } else { "wall?" })
+      expect wall is none or shapes[at + 1].words()?.contains("±") == false
+    }
   }
 }

@@ -1,5 +1,5 @@
 // Finds where a course is too steep. `jump` is the smallest difference that counts.
-import ./panels { Exercise, Logits, Measure, Panel }
+import ./panels { Exercise, Logits, Measure, Outcome, Panel }
 
 pub type Jump = Logits where it > 0, "must be more than 0"
 
@@ -154,12 +154,23 @@ fn climb(panel: Panel, from: Exercise, to: Exercise) -> Climb {
   Climb { from, to, low, high, learners, confidence: confidence(easier, harder) }
 }
 
+// An exercise with no difficulty that stops most of those who passed the hardest one before it.
+// `tries` and `failures` count only those learners.
+pub data Wall { after: Exercise, tries: Size, failures: Size }
+
+pub fn Wall.confidence(self) -> Confidence {
+  claim (result is :tentative) == (@failures < 10)
+
+  if @failures >= sure_fails { :sure } else { :tentative }
+}
+
 pub data Findings {
   gaps: List<Climb> = [],
   // Each rises by a jump from the hardest exercise so far, not counting those that came too early.
   steep_steps: List<Climb> = [],
-  // The keys are positions in the course.
+  // The keys of these two are positions in the course.
   too_early: Map<Size, Confidence> = Map(),
+  walls: Map<Size, Wall> = Map(),
 }
 
 fn first_with(panel: Panel, difficulty: Logits) -> Exercise {
@@ -256,6 +267,13 @@ spec fn is_hardest(hardest: Exercise, exercises: [Exercise], early: Map<Size, Co
   }
 }
 
+// Whether it takes over from `hardest`, as the course goes on.
+fn is_new_hardest(exercise: Exercise, hardest: Exercise?, early: Map<Size, Confidence>) -> Bool {
+  measure = exercise.measure() else return false
+  top = hardest?.measure() else measure
+  measure.difficulty >= top.difficulty and not early.has(exercise.position)
+}
+
 // Whether the exercise at `at` is a jump above all that count before it, and there are some.
 spec fn is_steep(panel: Panel, at: Int, early: Map<Size, Confidence>, jump: Jump) -> Bool {
   panel.exercises.get(at)?.place is some(:on_scale(measure))
@@ -303,7 +321,113 @@ fn find_steep_steps(panel: Panel, early: Map<Size, Confidence>, jump: Jump) -> L
     if exercise.measure() is none { continue }
     step = climb(panel, hardest else exercise, exercise)
     if step.rise() >= jump { found.push(step) }
-    if step.rise() >= 0 and not early.has(exercise.position) { hardest = exercise }
+    if is_new_hardest(exercise, hardest, early) { hardest = exercise }
+  }
+
+  found
+}
+
+// The attempts at an exercise by those who passed another.
+spec fn tries_after(exercise: Exercise, other: Exercise) -> [Outcome] {
+  exercise.outcomes.value.filter(outcome => other.outcomes.value.has(Outcome {
+    learner: outcome.learner,
+    passed: true,
+  }))
+}
+
+// Whether it's a wall, if `hardest` is the hardest exercise before it.
+spec fn is_wall(exercise: Exercise, hardest: Exercise, early: Map<Size, Confidence>) -> Bool {
+  tried = tries_after(exercise, hardest)
+  exercise.place is :everyone_failed | :unmeasured(:top) | :unmeasured(:unknown)
+    and not early.has(exercise.position)
+    and tried.size > 0
+    and 4 * tried.count(outcome => not outcome.passed) >= 3 * tried.size
+}
+
+spec fn Wall.has_counts_of(self, exercise: Exercise) -> Bool {
+  tried = tries_after(exercise, @after)
+  @tries == tried.size and @failures == tried.count(outcome => not outcome.passed)
+}
+
+// Whether the exercise at `at` is among `found` just if it's a wall, and with the right counts.
+spec fn has_wall_verdict(
+  found: Map<Size, Wall>,
+  panel: Panel,
+  at: Int,
+  early: Map<Size, Confidence>,
+) -> Bool {
+  exercise = panel.exercises.get(at) else return false
+  earlier = panel.exercises[..at]
+  match found.get(exercise.position) {
+    some(wall) => is_hardest(wall.after, earlier, early)
+      and is_wall(exercise, wall.after, early)
+      and wall.has_counts_of(exercise)
+    none => every other in earlier {
+      not (is_hardest(other, earlier, early) and is_wall(exercise, other, early))
+    }
+  }
+}
+
+// Whether it has just the walls among the first `count` exercises.
+spec fn are_walls(
+  found: Map<Size, Wall>,
+  panel: Panel,
+  count: Int,
+  early: Map<Size, Confidence>,
+) -> Bool {
+  count <= panel.exercises.size
+    and (every position, _ in found {
+      any at in 0..count { panel.exercises[at].position == position }
+    })
+    and every at in 0..count { has_wall_verdict(found, panel, at, early) }
+}
+
+spec fn are_passers_of(learners: Set<Size>, exercise: Exercise) -> Bool {
+  every learner: Size {
+    learners.has(learner) == exercise.outcomes.value.has(Outcome { learner, passed: true })
+  }
+}
+
+fn passers_of(exercise: Exercise) -> Set<Size> {
+  claim are_passers_of(result, exercise)
+
+  Set.of(exercise.outcomes.value.filter(outcome => outcome.passed).map(outcome => outcome.learner))
+}
+
+fn as_wall(
+  exercise: Exercise,
+  hardest: Exercise,
+  passers: Set<Size>,
+  early: Map<Size, Confidence>,
+) -> Wall? {
+  proved require are_passers_of(passers, hardest)
+  claim (result is not none) == is_wall(exercise, hardest, early)
+  claim if result is some(wall) { wall.after == hardest and wall.has_counts_of(exercise) }
+
+  if exercise.beyond() is none | some(:bottom) or early.has(exercise.position) { return none }
+  tried = exercise.outcomes.value.filter(outcome => passers.has(outcome.learner))
+  failures = tried.count(outcome => not outcome.passed)
+  if tried.is_empty() or 4 * failures < 3 * tried.size { return none }
+  Wall { after: hardest, tries: tried.size, failures }
+}
+
+fn find_walls(panel: Panel, early: Map<Size, Confidence>) -> Map<Size, Wall> {
+  claim are_walls(result, panel, panel.exercises.size, early)
+
+  var found = Map<Size, Wall>(), hardest: Exercise? = none, passers = Set<Size>()
+  for at, exercise in panel.exercises {
+    invariant are_walls(found, panel, at, early)
+    invariant match hardest {
+      some(top) => is_hardest(top, panel.exercises[..at], early) and are_passers_of(passers, top)
+      none => every done in panel.exercises[..at] { level_of(done, early) is none }
+    }
+
+    if is_new_hardest(exercise, hardest, early) {
+      hardest = exercise
+      passers = passers_of(exercise)
+    } else if hardest is some(top) and as_wall(exercise, top, passers, early) is some(wall) {
+      found[exercise.position] = wall
+    }
   }
 
   found
@@ -313,6 +437,7 @@ pub fn of(panel: Panel, jump: Jump) -> Findings {
   claim are_gaps_of(result.gaps, panel, jump)
   claim are_early_in(result.too_early, panel, jump)
   claim are_steep_steps(result.steep_steps, panel, panel.exercises.size, result.too_early, jump)
+  claim are_walls(result.walls, panel, panel.exercises.size, result.too_early)
 
   // A teacher is never told to fill a gap that already has an exercise in it.
   claim every gap in result.gaps {
@@ -326,10 +451,20 @@ pub fn of(panel: Panel, jump: Jump) -> Findings {
     step.from.position < step.to.position and step.high - step.low >= jump
   }
 
+  // A wall never has a difficulty or a second tag, and is never what everyone passed.
+  claim every exercise in panel.exercises {
+    if result.walls.has(exercise.position) {
+      exercise.measure() is none
+        and exercise.passes < exercise.tries
+        and not result.too_early.has(exercise.position)
+    }
+  }
+
   early = find_too_early(panel, jump)
   Findings {
     gaps: find_gaps(panel, jump),
     steep_steps: find_steep_steps(panel, early, jump),
+    walls: find_walls(panel, early),
     too_early: early,
   }
 }

@@ -1,12 +1,15 @@
 import ./course
 import ./gradebook
-import ./samples { random_rows, random_school }
+import ./samples { outcomes, random_rows, random_school }
 
 // A course with these difficulties, in this order.
 fn course_of(difficulties: [Logits], margin: Logits = 0.2) -> Panel {
   exercises = List.filled_by(
     difficulties.size,
-    at => Exercise(at, "", at + 1, [true, false], Measure { difficulty: difficulties[at], margin }),
+    at => Exercise(at, "", at + 1, outcomes([true, false]), Measure {
+      difficulty: difficulties[at],
+      margin,
+    }),
   )
 
   Panel(exercises, panels.Learners { skills: [0.0, 0.5, 0.7, 1.0] })
@@ -60,7 +63,7 @@ test "findings are tentative when margins meet" {
 
 test "an exercise beyond the top is too early if those who failed it passed what follows" {
   later = [Measure { difficulty: 5, margin: 1 }]
-  results = List.filled(20, false) + [each(false, true)]
+  results = outcomes(List.filled(20, false) + [each(false, true)])
   expect too_early(Exercise(0, "", 1, results, none, :top, 10), later, 1) == :sure
   expect too_early(Exercise(0, "", 1, results, none, :top, 9), later, 1) == :tentative
   expect too_early(Exercise(0, "", 1, results, none, :top, 1), later, 1) == :tentative
@@ -70,8 +73,11 @@ test "an exercise beyond the top is too early if those who failed it passed what
 
 test "no other exercise off the scale is too early" {
   later = [Measure { difficulty: 5, margin: 1 }]
-  expect too_early(Exercise(0, "", 1, [true, false], none, each(:bottom, :unknown), 1), later, 1)
-    is none
+  expect too_early(
+    Exercise(0, "", 1, outcomes([true, false]), none, each(:bottom, :unknown), 1),
+    later,
+    1,
+  ) is none
 }
 
 test "beyond the top, the evidence is who failed it and passed something later" (seed: u32) {

@@ -23,6 +23,9 @@ pub type Place =
   // Its results are mixed, but the ruler's own learners all did the same, or didn't try it.
   | unmeasured(Beyond)
 
+// How one learner's first attempt at an exercise went.
+pub data Outcome { learner: Size, passed: Bool }
+
 pub type Exercise {
   pub readonly number: Size,  // As in the gradebook.
   pub readonly name: Text,
@@ -32,7 +35,10 @@ pub type Exercise {
   pub readonly place: Place,
   // How many of those who failed it passed an exercise that comes later, on its panel's ruler.
   pub readonly passed_later: Size,
+  // These are shared, since findings and drawings keep copies of an exercise.
+  pub readonly outcomes: Frozen<List<Outcome>>,
 }
+  claim @passes <= @tries
   claim (@place is :everyone_passed) == (@passes == @tries)
   claim (@place is :everyone_failed) == (@passes == 0)
   // No difficulty is invented: it takes someone who passed and someone who failed.
@@ -42,18 +48,20 @@ pub fn Exercise.new(
   number: Size,
   name: Str,
   position: Size,
-  results: [Bool],
+  take outcomes: List<Outcome>,
   measure: Measure?,
   beyond: Beyond = :unknown,
   passed_later: Size = 0,
 ) -> Exercise {
-  require results.size > 0
-  proved require results.size > 0
-  claim result.tries == results.size and result.passes == results.count(passed => passed)
+  require outcomes.size > 0
+  proved require outcomes.size > 0
+  claim result.outcomes.value == old outcomes and result.tries == (old outcomes).size
+  claim result.passes == (old outcomes).count(outcome => outcome.passed)
   claim if 0 < result.passes < result.tries { result.measure() == measure }
 
-  passes = results.count(passed => passed)
-  place: Place = if passes == results.size {
+  tries = outcomes.size
+  passes = outcomes.count(outcome => outcome.passed)
+  place: Place = if passes == tries {
     :everyone_passed
   } else if passes == 0 {
     :everyone_failed
@@ -63,7 +71,16 @@ pub fn Exercise.new(
     :unmeasured(beyond)
   }
 
-  Exercise { number, name, position, passes, tries: results.size, place, passed_later }
+  Exercise {
+    number,
+    name,
+    position,
+    passes,
+    tries,
+    place,
+    passed_later,
+    outcomes: Frozen.of(outcomes),
+  }
 }
 
 pub fn Exercise.measure(self) -> Measure? {
@@ -228,6 +245,8 @@ spec fn is_true_to(shown: Exercise, book: Gradebook, order: Course) -> Bool {
     and order.positions.get(shown.number) == shown.position
     and shown.tries == own.size
     and shown.passes == own.count(attempt => attempt.passed)
+    and shown.outcomes.value
+      == own.map(attempt => Outcome { learner: attempt.learner, passed: attempt.passed })
 }
 
 fn place_exercise(
@@ -254,7 +273,7 @@ fn place_exercise(
     number,
     book.exercises[number],
     position,
-    own.map(attempt => attempt.passed),
+    own.map(attempt => Outcome { learner: attempt.learner, passed: attempt.passed }),
     fitted.exercises.get(number).map(estimate => to_measure(estimate)),
     which_end(own, fitted),
     passed_later,

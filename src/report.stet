@@ -76,6 +76,7 @@ pub table Kind | title: Str {
   gap          | "Gap"
   steep_step   | "Steep step"
   too_early    | "Too early"
+  wall         | "Wall"
 }
 
 pub data Remark { kind: Kind, text: Text }
@@ -118,6 +119,13 @@ pub fn remarks(panel: Panel, found: Findings) -> List<Remark> {
     all.push(
       remark(:too_early, "{quoted(exercise.name)} is much harder than what follows it", confidence)
     )
+  }
+
+  for exercise in panel.exercises {
+    wall = found.walls.get(exercise.position) else continue
+    share = "{wall.failures.with_commas()} of {wall.tries.with_commas()}"
+    text = "{quoted(exercise.name)} was failed by {share} who passed {quoted(wall.after.name)}"
+    all.push(remark(:wall, text, wall.confidence()))
   }
 
   all

@@ -35,6 +35,7 @@ test "each finding has a line, and nothing else does" (seed: u32) {
     expect says(report, "Too early: ", "\"{exercise.name}\"", confidence)
   }
 
+  expect report.count("\nWall: ") == found.walls.size
   expect report.contains("No gaps") == (found == Findings {})
 }
 
@@ -117,4 +118,14 @@ test "each group's findings end with its walls, and nothing else is called one" 
     expect section.trim().ends_with(walls.join("\n"))
     expect walls.is_empty() or not section.contains("No gaps")
   }
+}
+
+test "a wall could be chance unless ten failed it, and its counts have commas" {
+  (count, ending) = each(
+    (9, "9 of 9 who passed \"B\". This could be chance."),
+    (10, "10 of 10 who passed \"B\"."),
+    (1200, "1,200 of 1,200 who passed \"B\"."),
+  )
+  expect report_of("10. 01. " + "110 ".repeat(count))
+    .ends_with("\nWall: \"C\" was failed by {ending}\n")
 }

@@ -38,21 +38,31 @@ fn hedged(words: Str, confidence: Confidence) -> Text {
   if confidence is :sure { words } else { "{words}?" }
 }
 
+// What's written beside the name of an exercise that's a finding.
+data Tag { words: Text, color: Color }
+
+fn tag_of(exercise: Exercise, found: Findings) -> Tag? {
+  if found.too_early.get(exercise.position) is some(confidence) {
+    return Tag { words: hedged("too early", confidence), color: :early }
+  }
+
+  wall = try found.walls.get(exercise.position)
+  Tag { words: hedged("wall", wall.confidence()), color: :wall }
+}
+
 pub fn label(exercise: Exercise, found: Findings, y: Int) -> Html {
-  verdict = found.too_early.get(exercise.position)
-  font = if verdict is none { Font {} } else { Font { color: :early, is_bold: true } }
+  tagged = tag_of(exercise, found)
+  font = if tagged is some(tag) { Font { color: tag.color, is_bold: true } } else { Font {} }
   var shapes: List<Html> = [
     svg.text(names_x - 8, y, "{exercise.position}", small, :end),
     svg.text(names_x, y, layout.shortened(exercise.name, font.size, name_room), font),
     svg.text(measures_x, y, report.place(exercise), small, :end),
     svg.text(passes_x, y, report.passes(exercise), small, :end),
   ]
-  if verdict is some(confidence) {
+  if tagged is some(tag) {
     tag_font = Font { size: 11, color: :paper, is_bold: true }
-    shapes.push(svg.rect(tags_x, y - 9, tag_width, 17, :early, radius: 8))
-    shapes.push(
-      svg.text(tags_x + tag_width / 2, y, hedged("too early", confidence), tag_font, :middle)
-    )
+    shapes.push(svg.rect(tags_x, y - 9, tag_width, 17, tag.color, radius: 8))
+    shapes.push(svg.text(tags_x + tag_width / 2, y, tag.words, tag_font, :middle))
   }
 
   svg.with_tooltip(exercise.name, shapes)

@@ -2,7 +2,7 @@
 import random
 import ./attempts { Attempt }
 import ./gradebook { Gradebook }
-import ./panels { Beyond, Exercise, Learners, Logits, Measure, Panel }
+import ./panels { Beyond, Exercise, Learners, Logits, Measure, Outcome, Panel }
 
 // Each row is a learner, and each column an exercise: A, B and so on. 1 is a pass, 0 a fail, and a
 // dot is no attempt.
@@ -60,6 +60,11 @@ pub fn random_school(seed: u32) -> Gradebook {
   gradebook.read(text)
 }
 
+// Gives each result to the next learner.
+pub fn outcomes(results: [Bool]) -> List<Outcome> {
+  List.filled_by(results.size, learner => Outcome { learner, passed: results[learner] })
+}
+
 // A ruler with 2 to 31 exercises of every kind, which may be crowded, tied or far apart.
 pub fn random_panel(seed: u32) -> Panel {
   var rng = random.new(seed), exercises = List<Exercise>()
@@ -79,7 +84,15 @@ pub fn random_panel(seed: u32) -> Panel {
     beyond = Beyond.all[rng.below(3)]
     passed_later = rng.below(results.count(passed => not passed) + 1)
     exercises.push(
-      Exercise(number, "Task {number}", 2 * number + 1, results, measure, beyond, passed_later)
+      Exercise(
+        number,
+        "Task {number}",
+        2 * number + 1,
+        outcomes(results),
+        measure,
+        beyond,
+        passed_later,
+      )
     )
   }
 

@@ -17,6 +17,7 @@ pub table Color  | code: Str {
   gap_ink        | "#6a3fb5"
   early          | "#c62f3e"
   steep          | "#b85c00"
+  wall           | "#8f1d6b"
 }
 
 pub data Font { size: Int = 13, color: Color = :ink, is_bold: Bool = false }
