@@ -272,3 +272,44 @@ test "walls follow the other findings, and what's too early isn't one" with scen
       """,
   )
 }
+
+test "retries whose first attempts aren't in the file are left out, with a caution" with scenarios {
+  check_report(
+    """
+      learner,exercise,passed,attempt
+      k1,Print,1,1
+      k1,Loops,0,1
+      k2,Print,1,1
+      k2,Loops,0,1
+      k3,Print,0,1
+      k3,Loops,1,1
+      k1,Loops,1,2
+      k4,Print,0,2
+      k4,Print,1,3
+      k4,Loops,1,1
+      k5,Boss,1,2
+      """,
+    each("Print\nLoops\nBoss\n", "Print\nLoops\n"),
+    """
+      4 learners, 2 exercises, 7 first attempts
+      Retries left out, since their first attempts aren't in the file: 3.
+      If first attempts decide who goes on, by a pass mark or by quitting, later exercises look too hard.
+
+      #  Exercise   Difficulty  Passed
+      1  Print     -0.35 ±1.22  2 of 3
+      2  Loops     +0.35 ±1.22  2 of 4
+
+      No gaps, no steep steps, and nothing comes too early.
+      """,
+  )
+}
+
+test "a file of nothing but retries is refused, and nothing is saved" with scenarios {
+  with_tool(() => {
+    write_file("in.csv", "learner,exercise,passed,attempt\nk1,Print,1,2\nk2,Loops,0,3\n")
+    write_file("order", "Print\nLoops\nBoss\n")
+    expect run_command("in.csv --course order -o c.svg")
+      == refusal(1, "line 1: there are no first attempts, since every row is numbered 2 or more")
+    expect read_file("c.svg") is none
+  })
+}
