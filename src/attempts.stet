@@ -8,6 +8,9 @@ pub data Attempt { learner: Size, exercise: Size, passed: Bool, when: When = (0,
 
 fn Attempt.number(self) -> Int { @when.1 }
 
+// Both 0 and 1 can number a first attempt.
+pub fn Attempt.is_numbered_retry(self) -> Bool { @number() >= 2 }
+
 pub fn Attempt.line(self) -> Int { @when.2 }
 
 spec fn is_same_pair(a: Attempt, b: Attempt) -> Bool {

@@ -12,6 +12,8 @@ pub type Gradebook {
 }
   // Nobody is counted twice at one exercise.
   claim attempts.has_no_retry(@attempts)
+  // A row that's numbered as a retry never counts.
+  claim every attempt in @attempts { not attempt.is_numbered_retry() }
   // Each attempt is by one of its learners, at one of its exercises.
   claim every attempt in @attempts {
     attempt.learner < @learner_count and attempt.exercise < @exercises.size

@@ -65,12 +65,14 @@ expect read("learner,exercise,passed\n") fails Invalid { mistake: :no_attempts, 
 
 data TimedRow { row: Row, day: Few, number: Few }
 
-test "a row counts just when no row of that learner and exercise is earlier" (drawn: [TimedRow]) {
+test "a row counts just when it's its learner's earliest at that exercise, and no retry by its number" (
+  drawn: [TimedRow],
+) {
   if drawn.is_empty() { return }
 
-  // With 6, the numbers always agree with the days.
-  per_day = each(0, 6)
-  rows = drawn.map(timed => (timed.row, timed.day, per_day * timed.day + timed.number))
+  // With 6, the numbers always agree with the days. From -40, none of them reaches 2.
+  (per_day, lowest) = (each(0, 6), each(0, -40))
+  rows = drawn.map(timed => (timed.row, timed.day, lowest + per_day * timed.day + timed.number))
   var text = "attempt,passed,exercise,time,learner\n"
   for (row, day, number) in rows {
     text += "{number},{row.passed},Task {row.exercise},2027-01-1{day},kid-{row.learner}\n"
@@ -85,17 +87,24 @@ test "a row counts just when no row of that learner and exercise is earlier" (dr
       if other_number < number { is_numbered_first = false }
     }
 
-    if is_first { first_lines.push(at + 2) }
+    if is_first and number < 2 { first_lines.push(at + 2) }
     if is_first and not is_numbered_first { contradicted.push(at + 2) }
   }
 
   book = read(text) catch Invalid(e) {
-    expect e.mistake == :early_retry and contradicted.has(e.line)
+    if contradicted.is_empty() {
+      expect first_lines.is_empty() and e.mistake.message.contains("no first attempts")
+    } else {
+      expect e.mistake == :early_retry and contradicted.has(e.line)
+    }
+
     return
   }
 
-  expect contradicted.is_empty()
-  expect book.learner_count == Set.of(drawn.map(timed => timed.row.learner)).size
+  counted = first_lines.map(line => drawn[line - 2].row)
+  expect contradicted.is_empty() and not counted.is_empty()
+  expect book.learner_count == Set.of(counted.map(row => row.learner)).size
+  expect book.exercises.size == Set.of(counted.map(row => row.exercise)).size
   expect book.attempts.map(attempt => attempt.line()).sorted() == first_lines
   for attempt in book.attempts {
     row = drawn[attempt.line() - 2].row
