@@ -4,18 +4,19 @@
 None.
 
 ## Rules that always hold
-1. Only a learner's first attempt at an exercise counts. Retrying changes nothing.
+1. Only a learner's first attempt at an exercise counts, and never a row that's numbered as a retry.
+   Retrying changes nothing.
 2. An exercise that everyone passed, or everyone failed, is shown beyond the scale with no number.
 3. Groups with no exercise linking them are never on the same ruler.
 4. A late exercise doesn't look easy just because only strong learners reached it.
 5. Every gap, steep step, wall and exercise that comes too early is highlighted, and nothing else is.
    No wall gets a difficulty.
-6. Every exercise that was tried is named, and no name on a ruler covers another.
+6. Every exercise with a first attempt is named, and no name on a ruler covers another.
 7. No learner's id appears in anything that the command prints or saves.
 
 ## Other rules
 - Names are trimmed, and then have to match exactly: "loops" and "Loops" are two exercises.
-- A bad row stops the command, with its line number. No row is skipped.
+- A bad row stops the command, with its line number, even if it would have been left out as a retry.
 - A learner's id or an exercise's name can't have a line break, since stray quotes would otherwise
   turn whole rows into a name.
 - A line that's repeated in a course list is only quoted if it's a tried exercise's name.
@@ -24,6 +25,7 @@ None.
 - Where learners' paths don't settle the guessed order, the exercise that was tried first comes first.
   A majority is only overruled if majorities form a circle.
 - A course list has to name each tried exercise once. Untried ones keep their numbers, but aren't shown.
+  One that has only retries counts as untried.
 - An exercise that everyone passed, or everyone failed, doesn't link two groups. It's shown once,
   with the ruler on which most of its learners have a skill. A class with no ruler of its own is
   shown beside one that it shares any exercise with, off the scale.

@@ -13,7 +13,9 @@ pub fn Attempt.is_numbered_retry(self) -> Bool { @number() >= 2 }
 
 pub fn Attempt.line(self) -> Int { @when.2 }
 
-spec fn is_same_pair(a: Attempt, b: Attempt) -> Bool {
+fn Attempt.pair(self) -> (Size, Size) { (@learner, @exercise) }
+
+pub spec fn is_same_pair(a: Attempt, b: Attempt) -> Bool {
   a.learner == b.learner and a.exercise == b.exercise
 }
 
@@ -94,6 +96,27 @@ pub fn find_numbered_retry(counted: [Attempt], all: [Attempt]) -> Attempt? {
   }
 
   none
+}
+
+// Whether all of that learner's attempts at that exercise are numbered as retries.
+pub spec fn lacks_first(attempt: Attempt, all: [Attempt]) -> Bool {
+  every other in all {
+    not is_same_pair(attempt, other) or other.is_numbered_retry()
+  }
+}
+
+// Counts the attempts whose first attempt isn't among them.
+pub fn count_lacking_first(earliest: [Attempt], all: [Attempt]) -> Size {
+  proved require every kept in earliest { all.has(kept) }
+  proved require every attempt in all { is_covered(attempt, earliest) }
+  proved require every kept in earliest {
+    every other in all { not is_numbered_after(kept, other) }
+  }
+
+  claim result == all.count(attempt => lacks_first(attempt, all))
+
+  lacking = Set.of(earliest.filter(kept => kept.is_numbered_retry()).map(kept => kept.pair()))
+  all.count(attempt => lacking.has(attempt.pair()))
 }
 
 test "a retry doesn't count, even if it's listed first" {

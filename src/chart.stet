@@ -3,6 +3,7 @@ import markup
 import unicode/wrapping
 import ./course { Course }
 import ./findings { Findings, Jump }
+import ./gradebook { Doubts }
 import ./layout { row_height }
 import ./panels { Beyond, Panel }
 import ./report
@@ -99,7 +100,7 @@ fn draw_panel(panel: Panel, jump: Jump) -> Block {
   svg.stack(blocks)
 }
 
-pub fn draw(all: [Panel], order: Course, jump: Jump) -> Text {
+pub fn draw(all: [Panel], order: Course, doubts: Doubts, jump: Jump) -> Text {
   var blocks: List<Block> = [
     Block { height: margin },
     line_of_text(title, Font { size: 24, is_bold: true }),
@@ -109,7 +110,7 @@ pub fn draw(all: [Panel], order: Course, jump: Jump) -> Text {
       small,
     ),
   ]
-  for caution in report.cautions(all, order) { blocks.push(line_of_text(caution, small)) }
+  for caution in report.cautions(all, order, doubts) { blocks.push(line_of_text(caution, small)) }
   for at, panel in all {
     blocks.push(Block { height: 14 })
     if all.size > 1 {

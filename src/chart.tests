@@ -4,7 +4,7 @@ import ./samples { csv_of, grid, random_course, random_panel, random_rows, rando
 
 fn chart_of(book: Gradebook) -> Text {
   order = course.guess(book)
-  draw(panels.of(book, order), order, 1)
+  draw(panels.of(book, order), order, book.doubts, 1)
 }
 
 // What a reader sees, in the order that it's drawn, with a bar after each piece of text.
@@ -115,7 +115,7 @@ fn Shape.has_fill(self, color: svg.Color) -> Bool { @attribute("fill") == color.
 
 fn shapes_of(panel: Panel, jump: Jump) -> List<Shape> {
   var shapes = List<Shape>(), shifts = List<Int>()
-  for line in draw([panel], course.from_list([], ""), jump).lines() {
+  for line in draw([panel], course.from_list([], ""), Doubts {}, jump).lines() {
     if line.strip_prefix("<g transform='translate(0 ") is some(rest) {
       shifts.push(rest.cut(')').0.to_int() else panic("it's a number"))
     } else if line.starts_with("<g>") {

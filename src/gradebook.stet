@@ -4,11 +4,18 @@ import time
 import unicode
 import ./attempts { Attempt }
 
+// What the file left unclear about which attempts were first.
+pub data Doubts {
+  // The rows whose learner has nothing but numbered retries at that exercise.
+  retries_left_out: Size = 0,
+}
+
 // First attempts, with the exercises' names in the order of their numbers.
 pub type Gradebook {
   pub readonly exercises: List<Text>,
   pub readonly learner_count: Size,
   pub readonly attempts: List<Attempt>,
+  pub readonly doubts: Doubts,
 }
   // Nobody is counted twice at one exercise.
   claim attempts.has_no_retry(@attempts)
@@ -21,18 +28,123 @@ pub type Gradebook {
   // No two exercises have the same name.
   claim @exercises.all_distinct(name => name)
 
-// Keeps the first attempts among `all`.
+// Keeps the first attempts among `all`. Fails if times and numbers disagree about which they are.
 pub fn Gradebook.new(take exercises: List<Text>, learner_count: Size, all: [Attempt]) -> Gradebook {
   proved require exercises.all_distinct(name => name)
   proved require every attempt in all {
     attempt.learner < learner_count and attempt.exercise < exercises.size
   }
 
-  claim result.exercises == old exercises and result.learner_count == learner_count
-  claim every kept in result.attempts { all.has(kept) }
-  claim every attempt in all { attempts.is_covered(attempt, result.attempts) }
+  claim if succeeds {
+    result.exercises == old exercises and result.learner_count == learner_count
+  }
 
-  Gradebook { exercises, learner_count, attempts: attempts.firsts(all) }
+  claim if succeeds {
+    every kept in result.attempts {
+      all.has(kept) and every other in all { not attempts.is_numbered_after(kept, other) }
+    }
+  }
+
+  claim if succeeds {
+    every attempt in all {
+      attempts.is_covered(attempt, result.attempts) or attempts.lacks_first(attempt, all)
+    }
+  }
+
+  claim if succeeds {
+    result.doubts.retries_left_out == all.count(attempt => attempts.lacks_first(attempt, all))
+  }
+
+  var earliest = attempts.firsts(all)
+  if attempts.find_numbered_retry(earliest, all) is some(retry) {
+    fail Invalid { line: retry.line(), mistake: :early_retry }
+  }
+
+  doubts = Doubts { retries_left_out: attempts.count_lacking_first(earliest, all) }
+  earliest.retain(attempt => not attempt.is_numbered_retry())
+  Gradebook { exercises, learner_count, attempts: earliest, doubts }
+}
+
+// Gives numbers from 0 in place of others, in the order in which those are first seen.
+type Renumbering { new_numbers: List<Size?>, old_numbers: List<Size> = [] }
+  claim every at, number in @old_numbers {
+    @new_numbers.get(number) is some(some(new)) and new == at
+  }
+  claim every number, given in @new_numbers {
+    if given is some(new) { @old_numbers.get(new) == number }
+  }
+
+fn Renumbering.new(count: Size) -> Renumbering {
+  Renumbering { new_numbers: List<Size?>.filled(count, none) }
+}
+
+fn Renumbering.number_of(edit self, number: Size) -> Size {
+  claim @old_numbers.get(result) == number and @new_numbers.size == (old @new_numbers).size
+  claim @old_numbers == old @old_numbers or @old_numbers == old @old_numbers + [number]
+
+  if @new_numbers[number] is some(new) { return new }
+  new = @old_numbers.size
+  @new_numbers[number] = new
+  @old_numbers.push(number)
+  new
+}
+
+// Whether they have the same attempts, by the same learners, at exercises with the same names.
+spec fn Gradebook.is_renumbering_of(self, other: Gradebook) -> Bool {
+  @doubts == other.doubts and @attempts.size == other.attempts.size and every at, now in @attempts {
+    was = other.attempts[at]
+    now.passed == was.passed
+      and now.when == was.when
+      and @exercises[now.exercise] == other.exercises[was.exercise]
+      and every earlier in 0..at {
+        (@attempts[earlier].learner == now.learner)
+          == (other.attempts[earlier].learner == was.learner)
+      }
+  }
+}
+
+// Numbers the learners and exercises by the attempts that count, which drops those that have none.
+fn Gradebook.renumbered(self) -> Gradebook {
+  claim result.is_renumbering_of(self)
+  claim every number in 0..result.exercises.size {
+    any attempt in result.attempts { attempt.exercise == number }
+  }
+
+  claim every number in 0..result.learner_count {
+    any attempt in result.attempts { attempt.learner == number }
+  }
+
+  var learners = Renumbering(@learner_count), exercises = Renumbering(@exercises.size)
+  var counted = List<Attempt>()
+  counted.reserve(@attempts.size)
+  for at, attempt in @attempts {
+    invariant counted.size == at and exercises.new_numbers.size == @exercises.size
+    invariant every done, now in counted {
+      was = @attempts[done]
+      now.passed == was.passed
+        and now.when == was.when
+        and learners.old_numbers.get(now.learner) == was.learner
+        and exercises.old_numbers.get(now.exercise) == was.exercise
+    }
+
+    invariant every number in 0..exercises.old_numbers.size {
+      any now in counted { now.exercise == number }
+    }
+
+    invariant every number in 0..learners.old_numbers.size {
+      any now in counted { now.learner == number }
+    }
+
+    learner = learners.number_of(attempt.learner)
+    counted.push(Attempt { ..attempt, learner, exercise: exercises.number_of(attempt.exercise) })
+  }
+
+  Gradebook {
+    exercises: exercises.old_numbers.map(number => @exercises[number]),
+    learner_count: learners.old_numbers.size,
+    attempts: counted,
+    doubts: @doubts,
+  }
 }
 
 // No message quotes a cell, since in a damaged row any cell could be a learner's id.
@@ -40,6 +152,7 @@ pub table Mistake | message: Str {
   missing_column  | "the header needs the columns learner, exercise and passed"
   two_times       | "of time and timestamp, keep just the column that says when it was tried"
   no_attempts     | "there are no attempts below the header"
+  only_retries    | "there are no first attempts, since every row is numbered 2 or more"
   blank_learner   | "the learner is blank"
   blank_exercise  | "the exercise is blank"
   broken_name     | "a name runs over several lines, so check its quotes"
@@ -126,7 +239,8 @@ fn Parser.read_row(edit self, row: csv.Reader) -> Attempt {
   }
 }
 
-pub fn read(text: Str) -> Gradebook {
+// Its learners and exercises are those of every row, even if none of their rows counts.
+fn parse(text: Str) -> Gradebook {
   // What counts was read from a row, and no row has an earlier attempt by that learner at that
   // exercise. Splitting the text into rows, and reading their cells, are only tested.
   claim if succeeds {
@@ -136,8 +250,15 @@ pub fn read(text: Str) -> Gradebook {
   }
 
   claim if succeeds {
-    every Parser.read_row returned attempt { attempts.is_covered(attempt, result.attempts) }
+    every Parser.read_row returned attempt {
+      attempts.is_covered(attempt, result.attempts)
+        or every Parser.read_row returned other {
+          not attempts.is_same_pair(attempt, other) or other.is_numbered_retry()
+        }
+    }
   }
+
+  claim if succeeds { result.attempts.size > 0 }
 
   // Whatever the times say, a row that's numbered as a retry of another row never counts.
   claim if succeeds {
@@ -173,9 +294,14 @@ pub fn read(text: Str) -> Gradebook {
 
   if all.is_empty() { fail Invalid { line: 1, mistake: :no_attempts } }
   book = Gradebook(parser.exercises.numbers.keys(), parser.learners.numbers.size, all)
-  if attempts.find_numbered_retry(book.attempts, all) is some(retry) {
-    fail Invalid { line: retry.line(), mistake: :early_retry }
+  if book.attempts.is_empty() { fail Invalid { line: 1, mistake: :only_retries } }
+  book
+}
+
+pub fn read(text: Str) -> Gradebook {
+  claim if succeeds {
+    last parse returned parsed and result.is_renumbering_of(parsed)
   }
 
-  book
+  parse(text).renumbered()
 }

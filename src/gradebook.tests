@@ -15,13 +15,13 @@ test "with no times, the first row is the first attempt" {
 }
 
 test "the earliest time is the first attempt, wherever its row is" {
-  column = each("time", "timestamp", "attempt")
-  expect results("learner,exercise,passed,{column}\na,x,1,10\na,x,0,9\n") == [false]
+  (column, earlier) = each(("time", 9), ("timestamp", 9), ("attempt", 1))
+  expect results("learner,exercise,passed,{column}\na,x,1,10\na,x,0,{earlier}\n") == [false]
 }
 
 test "a heading is trimmed as a cell is" {
   heading = each("time", "timestamp", "attempt") + each(" ", "\u{a0}", "\u{3000}")
-  expect results("learner,exercise,passed,{heading}\na,x,1,10\na,x,0,9\n") == [false]
+  expect results("learner,exercise,passed,{heading}\na,x,1,10\na,x,0,1\n") == [false]
 }
 
 test "dates are compared as moments" {
@@ -39,6 +39,20 @@ test "equal times go by the attempt's number, and then by the row" {
 test "attempts may be numbered afresh when a learner starts the course again" {
   expect results("learner,exercise,passed,time,attempt\na,x,0,1,1\na,x,1,2,2\na,x,1,3,1\n")
     == [false]
+}
+
+test "0 and 1 can both number a first attempt" {
+  book = read("learner,exercise,passed,attempt\na,x,1,1\na,x,0,0\nb,x,1,1\nc,x,0,2\n")
+  expect book.attempts.map(attempt => attempt.passed) == [false, true]
+  expect book.doubts.retries_left_out == 1
+}
+
+test "rows that would be left out are refused like any others" {
+  good = "learner,exercise,passed,time,attempt\na,x,1,1,1\n"
+  expect read(good + "b,y,maybe,1,2\n") fails Invalid { line: 3, mistake: :bad_result }
+  expect read(good + "b,y,1,2027-01-08,2\n") fails Invalid { line: 3, mistake: :mixed_times }
+  expect read(good + "b,y,1,1,3\nb,y,1,2,2\n") fails Invalid { line: 3, mistake: :early_retry }
+  expect read(good + "b,y,1,1,2\nb,y,1,2,1\n") fails Invalid { line: 3, mistake: :early_retry }
 }
 
 test "a bad row is refused with its line" {
@@ -105,6 +119,11 @@ test "a row counts just when it's its learner's earliest at that exercise, and n
   expect contradicted.is_empty() and not counted.is_empty()
   expect book.learner_count == Set.of(counted.map(row => row.learner)).size
   expect book.exercises.size == Set.of(counted.map(row => row.exercise)).size
+  expect book.doubts.retries_left_out == drawn.count(
+    timed => not counted.any(
+      row => (row.learner, row.exercise) == (timed.row.learner, timed.row.exercise)
+    )
+  )
   expect book.attempts.map(attempt => attempt.line()).sorted() == first_lines
   for attempt in book.attempts {
     row = drawn[attempt.line() - 2].row

@@ -72,12 +72,20 @@ fn run(options: Options) {
     last gradebook.read returned read and identical(read, fitted)
   }
 
-  claim before chart.draw(drawn, _, jump) {
-    jump == options.jump and last panels.of returned made and identical(made, drawn)
+  claim before chart.draw(drawn, _, doubts, jump) {
+    jump == options.jump
+      and last panels.of returned made
+      and identical(made, drawn)
+      and last gradebook.read returned read
+      and doubts == read.doubts
   }
 
-  claim before report.text(listed, _, jump) {
-    jump == options.jump and last panels.of returned made and identical(made, listed)
+  claim before report.text(listed, _, doubts, jump) {
+    jump == options.jump
+      and last panels.of returned made
+      and identical(made, listed)
+      and last gradebook.read returned read
+      and doubts == read.doubts
   }
 
   attempts = io.reader_or_stdin(options.attempts.path()).read_all()
@@ -88,9 +96,11 @@ fn run(options: Options) {
   book = read_gradebook(attempts)
   order = if options.course is some(file) { read_course(file, book) } else { course.guess(book) }
   all = panels.of(book, order)
-  picture = chart.draw(all, order, options.jump)
+  picture = chart.draw(all, order, book.doubts, options.jump)
   io.save_or_print(options.out?.path(), add => add(picture))
-  if options.out is not none { io.write_stdout(report.text(all, order, options.jump)) }
+  if options.out is not none {
+    io.write_stdout(report.text(all, order, book.doubts, options.jump))
+  }
 }
 
 fn main() -> u8 {

@@ -3,6 +3,7 @@ import printf
 import unicode
 import ./course { Course }
 import ./findings { Confidence, Findings, Jump }
+import ./gradebook { Doubts }
 import ./panels { Exercise, Logits, Panel }
 
 // An exercise's name is outside text, which mustn't be able to control a terminal.
@@ -35,7 +36,7 @@ pub fn group_heading(all: [Panel], at: Size) -> Text {
 }
 
 // What a reader has to know before trusting the rest.
-pub fn cautions(all: [Panel], order: Course) -> List<Text> {
+pub fn cautions(all: [Panel], order: Course, doubts: Doubts) -> List<Text> {
   var lines = List<Text>()
   if all.size > 1 {
     lines.push(
@@ -45,6 +46,11 @@ pub fn cautions(all: [Panel], order: Course) -> List<Text> {
 
   if order.is_guessed {
     lines.push("The course's order was guessed from the learners' paths. To set it, use --course.")
+  }
+
+  if doubts.retries_left_out > 0 {
+    count = doubts.retries_left_out.with_commas()
+    lines.push("Retries left out, since their first attempts aren't in the file: {count}.")
   }
 
   if count_tries(all) < count_learners(all) * count_exercises(all) {
@@ -154,9 +160,9 @@ fn exercise_table(panel: Panel) -> Text {
   unicode.format_table(rows, [:right, :left, :right, :right])
 }
 
-pub fn text(all: [Panel], order: Course, jump: Jump) -> Text {
+pub fn text(all: [Panel], order: Course, doubts: Doubts, jump: Jump) -> Text {
   var out = "{totals(all)}\n"
-  for caution in cautions(all, order) { out += "{caution}\n" }
+  for caution in cautions(all, order, doubts) { out += "{caution}\n" }
   for at, panel in all {
     if all.size > 1 { out += "\n{group_heading(all, at)}\n" }
     out += "\n{exercise_table(panel)}\n"

@@ -13,7 +13,7 @@ fn says(report: Str, start: Str, part: Str, confidence: Confidence) -> Bool {
 test "each finding has a line, and nothing else does" (seed: u32) {
   panel = random_panel(seed)
   found = findings.of(panel, 1)
-  report = text([panel], course.from_list([], ""), 1)
+  report = text([panel], course.from_list([], ""), Doubts {}, 1)
   expect report.count("\nGap: ") == found.gaps.size
   for gap in found.gaps {
     expect says(report, "Gap: ", "\"{gap.from.name}\" and \"{gap.to.name}\"", gap.confidence)
@@ -43,15 +43,15 @@ test "a cliff could be chance unless ten learners are behind it" {
   (count, confidence) = each((9, Confidence.tentative), (10, Confidence.sure))
   book = grid("10.. 01.. ..10 ..01 " + ".10. ".repeat(count))
   order = course.guess(book)
-  harder =
-    text(panels.of(book, order), order, 1).cut_text("Group 2 of 2").1 else panic("two groups")
+  harder = text(panels.of(book, order), order, book.doubts, 1).cut_text("Group 2 of 2").1
+    else panic("two groups")
   expect says(harder, "Cliff: This ruler is above group 1's", ": {count} learners", confidence)
 }
 
 fn report_of(rows: Str) -> Text {
   book = grid(rows)
   order = course.from_list(book.exercises, book.exercises.join("\n"))
-  text(panels.of(book, order), order, 1)
+  text(panels.of(book, order), order, book.doubts, 1)
 }
 
 test "an exercise isn't too early because another class failed it" {
@@ -81,7 +81,7 @@ test "the caution about who goes on is given unless everyone tried everything" (
   )
   book = gradebook.read(csv_of(rows))
   order = course.guess(book)
-  expect text(panels.of(book, order), order, 1).contains(goes_on) == not is_complete
+  expect text(panels.of(book, order), order, book.doubts, 1).contains(goes_on) == not is_complete
 }
 
 // The line for this exercise if it's a wall, worked out from the attempts in the ticket's words.
@@ -112,7 +112,10 @@ test "each group's findings end with its walls, and nothing else is called one" 
   jump: Jump = each(0.3, 1)
   order = course.from_list(book.exercises, book.exercises.sorted().join("\n"))
   all = panels.of(book, order)
-  for at, section in text(all, order, jump).split_text("\nGroup ").list().last_items(all.size) {
+  for at, section in text(all, order, book.doubts, jump)
+      .split_text("\nGroup ")
+      .list()
+      .last_items(all.size) {
     walls = all[at].exercises.filter_map(shown => wall_line(shown, all[at], book, jump))
     expect section.count("Wall") == walls.size
     expect section.trim().ends_with(walls.join("\n"))
