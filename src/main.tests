@@ -313,3 +313,65 @@ test "a file of nothing but retries is refused, and nothing is saved" with scena
     expect read_file("c.svg") is none
   })
 }
+
+test "a newest-first file with its times in an ignored column gets a caution" with scenarios {
+  check_report(
+    """
+      learner,exercise,passed,date
+      k1,Loops,1,2027-01-09
+      k1,Loops,0,2027-01-08
+      k1,Loops,0,2027-01-07
+      k1,Print,1,2027-01-06
+      k2,Loops,0,2027-01-05
+      k2,Loops,0,2027-01-04
+      k2,Print,1,2027-01-04
+      k3,Loops,1,2027-01-03
+      k3,Print,0,2027-01-03
+      k4,Loops,0,2027-01-02
+      k4,Print,1,2027-01-01
+      """,
+    "Print\nLoops\n",
+    """
+      4 learners, 2 exercises, 8 first attempts
+      Results settled by row order alone: 1. If the file isn't oldest first, add exact times or attempt numbers.
+
+      #  Exercise   Difficulty  Passed
+      1  Print     -0.35 ±1.22  3 of 4
+      2  Loops     +0.35 ±1.22  2 of 4
+
+      No gaps, no steep steps, and nothing comes too early.
+      """,
+  )
+}
+
+test "two results on one day get a caution, unless an earlier day settles it" with scenarios {
+  check_report(
+    """
+      learner,exercise,passed,time
+      k1,Print,1,2027-01-04
+      k1,Loops,0,2027-01-04
+      k1,Loops,1,2027-01-04
+      k2,Loops,1,2027-01-06
+      k2,Loops,0,2027-01-05
+      k2,Print,1,2027-01-04
+      k3,Print,0,2027-01-04
+      k3,Print,1,2027-01-04
+      k3,Loops,1,2027-01-05
+      k4,Print,1,2027-01-04
+      k4,Print,0,2027-01-05
+      k4,Print,1,2027-01-05
+      """,
+    "Print\nLoops\n",
+    """
+      4 learners, 2 exercises, 7 first attempts
+      Results settled by row order alone: 2. If the file isn't oldest first, add exact times or attempt numbers.
+      If first attempts decide who goes on, by a pass mark or by quitting, later exercises look too hard.
+
+      #  Exercise   Difficulty  Passed
+      1  Print     -0.35 ±1.22  3 of 4
+      2  Loops     +0.35 ±1.22  1 of 3
+
+      No gaps, no steep steps, and nothing comes too early.
+      """,
+  )
+}
