@@ -1,7 +1,7 @@
 // These tests run the real main on a simulated machine.
 import random
 import server/scenarios { CommandResult, read_file, run_command, write_file }
-import ./samples { csv_of, random_rows }
+import ./samples { Row, csv_of, random_rows }
 
 const two_exercises = """
   learner,exercise,passed
@@ -374,4 +374,40 @@ test "two results on one day get a caution, unless an earlier day settles it" wi
       No gaps, no steep steps, and nothing comes too early.
       """,
   )
+}
+
+// Each learner and exercise's result, if the rows are read in this order. Ties go to the first.
+fn first_results(rows: [(Row, Int)]) -> Map<(Int, Int), Bool> {
+  var results = Map<(Int, Int), Bool>()
+  for (row, _) in rows.sorted_by(((_, when)) => when) {
+    _ = results.get_or_insert((row.learner, row.exercise), row.passed)
+  }
+
+  results
+}
+
+test "the caution counts the results that another order of the rows could change" (seed: u32)
+    with scenarios {
+  var rng = random.new(seed)
+  (day_column, number_column) = (each("time", "date"), each("attempt", "note"))
+  var attempts = "learner,exercise,passed,{day_column},{number_column}\n", rows = List<(Row, Int)>()
+  for drawn in random_rows(seed) {
+    row = Row { ..drawn, learner: drawn.learner % 3 }
+    day = rng.below(2)
+    number = max(day, rng.below(2))
+    attempts += "{row.learner},Task {row.exercise},{row.passed},2027-01-1{day},{number}\n"
+    rows.push((row, 2 * day * Int(day_column == "time") + number * Int(number_column == "attempt")))
+  }
+
+  fails_first = rows.sorted_by(((row, _)) => row.passed)
+  passes_first = first_results(fails_first.reversed())
+  count = first_results(fails_first).count((pair, passed) => passes_first[pair] != passed)
+  with_tool(() => {
+    report = run_command("- -o c.svg", input: attempts).stdout
+    expect report.contains("first attempt")
+    for shown in [report, read_file("c.svg") else panic("it's saved")] {
+      expect shown.count("row order") == Int(count > 0)
+      expect count == 0 or shown.contains("Results settled by row order alone: {count}. ")
+    }
+  })
 }
