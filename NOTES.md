@@ -5,7 +5,7 @@ None.
 
 ## Rules that always hold
 1. Only a learner's first attempt at an exercise counts, and never a row that's numbered as a retry.
-   Retrying changes nothing.
+   A later retry of a counted attempt changes nothing but the caution about row order.
 2. An exercise that everyone passed, or everyone failed, is shown beyond the scale with no number.
 3. Groups with no exercise linking them are never on the same ruler.
 4. A late exercise doesn't look easy just because only strong learners reached it.
@@ -37,6 +37,8 @@ None.
   Walls follow their own group's other findings, in the course's order.
 - Whenever a learner lacks a first attempt at an exercise that's shown, even in another group, the
   report and the chart caution that later exercises may look too hard.
+- The cautions come in this order: separate groups, a guessed order, retries left out, results
+  settled by row order, and who goes on. Each is whole on a line of its own.
 - A long name is cut short beside the ruler, and is whole in its tooltip.
 - `--out` refuses to replace a file that's named as an input, or that holds just what came by
   standard input.

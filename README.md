@@ -25,6 +25,9 @@ there is one, then by an `attempt` column, and then by the order of the rows. Ot
 as `date`, are ignored. The time is *when* it was tried, and not how long it took. A file is refused
 if it has both `time` and `timestamp`, or if an earliest attempt has a higher number than a later one.
 
+A caution counts the results that row order alone settled: those with another row, of the opposite
+result, that neither time nor number tells apart. They're only right if the file is oldest first.
+
 0 and 1 can both number a first attempt, but a row numbered 2 or more never counts. If a learner has
 only such rows for an exercise, they're left out, and a caution says how many. A learner or an
 exercise with nothing left is treated as absent, and a file with nothing left is refused.

@@ -13,7 +13,10 @@ pub fn Attempt.is_numbered_retry(self) -> Bool { @number() >= 2 }
 
 pub fn Attempt.line(self) -> Int { @when.2 }
 
-fn Attempt.pair(self) -> (Size, Size) { (@learner, @exercise) }
+// A learner and an exercise.
+pub type Pair = (Size, Size)
+
+pub fn Attempt.pair(self) -> Pair { (@learner, @exercise) }
 
 pub spec fn is_same_pair(a: Attempt, b: Attempt) -> Bool {
   a.learner == b.learner and a.exercise == b.exercise
@@ -35,33 +38,67 @@ pub spec fn is_covered(attempt: Attempt, counted: [Attempt]) -> Bool {
   any kept in counted { is_same_pair(kept, attempt) and kept.when <= attempt.when }
 }
 
+// Whether only the order of their rows tells these attempts apart in time.
+fn are_tied(a: Attempt, b: Attempt) -> Bool { a.when.0 == b.when.0 and a.number() == b.number() }
+
+// Whether the learner has the opposite result at that exercise, with the same time and number.
+pub spec fn is_disputed(attempt: Attempt, all: [Attempt]) -> Bool {
+  any other in all {
+    is_same_pair(attempt, other)
+      and other.passed != attempt.passed
+      and other.when.0 == attempt.when.0
+      and other.when.1 == attempt.when.1
+  }
+}
+
+// `disputed` has those whose result was settled by the order of the rows alone.
+pub data Firsts { attempts: List<Attempt>, disputed: Set<Pair> }
+
 // Returns each learner's first attempt at each exercise.
-pub fn firsts(attempts: [Attempt]) -> List<Attempt> {
+pub fn firsts(attempts: [Attempt]) -> Firsts {
   // Nothing is made up.
-  claim every kept in result { attempts.has(kept) }
+  claim every kept in result.attempts { attempts.has(kept) }
 
   // Whatever was tried is counted, and never by a later attempt.
-  claim every attempt in attempts { is_covered(attempt, result) }
+  claim every attempt in attempts { is_covered(attempt, result.attempts) }
 
   // Nobody is counted twice at one exercise.
-  claim has_no_retry(result)
+  claim has_no_retry(result.attempts)
 
-  var earliest = Map<(Size, Size), Attempt>()
+  claim every kept in result.attempts {
+    result.disputed.has(kept.pair()) == is_disputed(kept, attempts)
+  }
+
+  var earliest = Map<Pair, Attempt>(), disputed = Set<Pair>()
   for at, attempt in attempts {
     invariant every pair, kept in earliest {
-      pair == (kept.learner, kept.exercise) and attempts.has(kept)
+      pair == (kept.learner, kept.exercise) and attempts[..at].has(kept)
     }
 
     invariant every seen in attempts[..at] {
       earliest.get((seen.learner, seen.exercise)) is some(kept) and kept.when <= seen.when
     }
 
-    pair = (attempt.learner, attempt.exercise)
-    if earliest.get(pair) is some(kept) and kept.when <= attempt.when { continue }
+    invariant every pair in disputed { earliest.has(pair) }
+    invariant every pair, kept in earliest {
+      disputed.has(pair) == is_disputed(kept, attempts[..at])
+    }
+
+    pair = attempt.pair()
+    if earliest.get(pair) is some(kept) {
+      if are_tied(kept, attempt) {
+        if kept.passed != attempt.passed { disputed.add(pair) }
+      } else if attempt.when < kept.when {
+        _ = disputed.swap_remove(pair)
+      }
+
+      if kept.when <= attempt.when { continue }
+    }
+
     earliest[pair] = attempt
   }
 
-  earliest.values()
+  Firsts { attempts: earliest.values(), disputed }
 }
 
 // Finds one of `counted` that has a higher number than another attempt by that learner at that
@@ -77,7 +114,7 @@ pub fn find_numbered_retry(counted: [Attempt], all: [Attempt]) -> Attempt? {
 
   // Nearly all have the lowest number, so leaving those out keeps the map small.
   lowest = (try all.min_by(attempt => attempt.number())).number()
-  var suspects = Map<(Size, Size), Attempt>()
+  var suspects = Map<Pair, Attempt>()
   for at, kept in counted {
     invariant every pair, suspect in suspects {
       pair == (suspect.learner, suspect.exercise) and counted.has(suspect)
@@ -123,5 +160,5 @@ test "a retry doesn't count, even if it's listed first" {
   first = Attempt { learner: 0, exercise: 0, passed: false, when: (1, 0, 3) }
   retry = Attempt { ..first, passed: true, when: (2, 0, 2) }
   other = Attempt { ..retry, learner: 1 }
-  expect firsts([retry, first, other]) == [first, other]
+  expect firsts([retry, first, other]).attempts == [first, other]
 }

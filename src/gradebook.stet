@@ -8,6 +8,8 @@ import ./attempts { Attempt }
 pub data Doubts {
   // The rows whose learner has nothing but numbered retries at that exercise.
   retries_left_out: Size = 0,
+  // The counted attempts that have a row with the opposite result, and the same time and number.
+  settled_by_order: Size = 0,
 }
 
 // First attempts, with the exercises' names in the order of their numbers.
@@ -53,16 +55,20 @@ pub fn Gradebook.new(take exercises: List<Text>, learner_count: Size, all: [Atte
 
   claim if succeeds {
     result.doubts.retries_left_out == all.count(attempt => attempts.lacks_first(attempt, all))
+      and result.doubts.settled_by_order
+        == result.attempts.count(kept => attempts.is_disputed(kept, all))
   }
 
-  var earliest = attempts.firsts(all)
-  if attempts.find_numbered_retry(earliest, all) is some(retry) {
+  var firsts = attempts.firsts(all)
+  if attempts.find_numbered_retry(firsts.attempts, all) is some(retry) {
     fail Invalid { line: retry.line(), mistake: :early_retry }
   }
 
-  doubts = Doubts { retries_left_out: attempts.count_lacking_first(earliest, all) }
-  earliest.retain(attempt => not attempt.is_numbered_retry())
-  Gradebook { exercises, learner_count, attempts: earliest, doubts }
+  retries_left_out = attempts.count_lacking_first(firsts.attempts, all)
+  firsts.attempts.retain(attempt => not attempt.is_numbered_retry())
+  settled_by_order = firsts.attempts.count(attempt => firsts.disputed.has(attempt.pair()))
+  doubts = Doubts { retries_left_out, settled_by_order }
+  Gradebook { exercises, learner_count, attempts: firsts.attempts, doubts }
 }
 
 // Gives numbers from 0 in place of others, in the order in which those are first seen.

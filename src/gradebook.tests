@@ -47,6 +47,11 @@ test "0 and 1 can both number a first attempt" {
   expect book.doubts.retries_left_out == 1
 }
 
+test "rows that are left out settle no result" {
+  book = read("learner,exercise,passed,attempt\na,x,1,1\nb,x,0,2\nb,x,1,2\n")
+  expect book.doubts == Doubts { retries_left_out: 2, settled_by_order: 0 }
+}
+
 test "rows that would be left out are refused like any others" {
   good = "learner,exercise,passed,time,attempt\na,x,1,1,1\n"
   expect read(good + "b,y,maybe,1,2\n") fails Invalid { line: 3, mistake: :bad_result }

@@ -60,6 +60,7 @@ test "the report has each exercise and each finding" with scenarios {
     expect run_command("in.csv -o c.svg").stdout == """
       4 learners, 2 exercises, 8 first attempts
       The course's order was guessed from the learners' paths. To set it, use --course.
+      Results settled by row order alone: 1. If the file isn't oldest first, add exact times or attempt numbers.
 
       #  Exercise   Difficulty  Passed
       1  Print     -0.55 ±1.15  3 of 4

@@ -53,6 +53,12 @@ pub fn cautions(all: [Panel], order: Course, doubts: Doubts) -> List<Text> {
     lines.push("Retries left out, since their first attempts aren't in the file: {count}.")
   }
 
+  if doubts.settled_by_order > 0 {
+    count = doubts.settled_by_order.with_commas()
+    advice = "If the file isn't oldest first, add exact times or attempt numbers."
+    lines.push("Results settled by row order alone: {count}. {advice}")
+  }
+
   if count_tries(all) < count_learners(all) * count_exercises(all) {
     lines.push(
       "If first attempts decide who goes on, by a pass mark or by quitting, later exercises look too hard."
