@@ -412,3 +412,13 @@ test "the caution counts the results that another order of the rows could change
     }
   })
 }
+
+test "a retry at the top of the file doesn't move an exercise to another ruler" with scenarios {
+  with_tool(() => {
+    header = "learner,exercise,passed,attempt\n"
+    two_classes = "a,A,1,1\na,B,0,1\nb,A,0,1\nb,B,1,1\nc,C,1,1\nc,D,0,1\nd,C,0,1\nd,D,1,1\n"
+    rows = two_classes + "a,Shared,1,1\nc,Shared,1,1\n"
+    expect run_command("- -o c.svg", input: "{header}c,Shared,1,2\n{rows}")
+      == run_command("- -o c.svg", input: header + rows)
+  })
+}
