@@ -1,5 +1,5 @@
 import random
-import ./samples { Few, Row }
+import ./samples { Few, Row, random_rows }
 
 fn results(text: Str) -> List<Bool> { read(text).attempts.map(attempt => attempt.passed) }
 
@@ -149,4 +149,40 @@ test "wherever a pair of quotes goes, and however rows end, no id gets into a na
 
   book = read(text) catch _ { return }
   expect book.exercises == ["Task"]
+}
+
+// All that the later steps can see of a gradebook. Lines only matter by their order.
+fn view_of(text: Str) -> (List<Text>, Size, List<Attempt>) {
+  book = read(text)
+  lines = book.attempts.map(attempt => attempt.line()).sorted()
+  ranked = book.attempts.map(attempt => Attempt {
+    ..attempt,
+    when: (attempt.when.0, attempt.when.1, lines.count(line => line < attempt.line())),
+  })
+
+  (book.exercises, book.learner_count, ranked)
+}
+
+test "rows that don't count leave no trace, wherever they are in the file" (seed: u32) {
+  var rng = random.new(seed), counted = random_rows(seed)
+  counted.sort_by(row => (row.learner, row.exercise))
+  counted.dedup_by(row => (row.learner, row.exercise))
+  rng.shuffle(edit counted)
+  header = "learner,exercise,passed,time,attempt\n"
+  var lines = counted.map(row => "{row.learner},{row.exercise},{row.passed},1,1\n")
+  plain = header + lines.join("")
+
+  // These are later by their time or their number. The numbered ones needn't have a first attempt.
+  for _ in 0..=rng.below(10) {
+    row = counted[rng.below(counted.size)]
+    retry = if rng.chance(0.5) {
+      "{row.learner},{row.exercise},{rng.chance(0.5)},2,1\n"
+    } else {
+      "{rng.below(8)},{rng.below(8)},{rng.chance(0.5)},{1 + rng.below(2)},2\n"
+    }
+
+    lines.insert(rng.below(lines.size + 1), retry)
+  }
+
+  expect view_of(header + lines.join("")) == view_of(plain)
 }
