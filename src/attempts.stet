@@ -54,7 +54,7 @@ pub spec fn is_disputed(attempt: Attempt, all: [Attempt]) -> Bool {
 // `disputed` has those whose result was settled by the order of the rows alone.
 pub data Firsts { attempts: List<Attempt>, disputed: Set<Pair> }
 
-// Returns each learner's first attempt at each exercise.
+// Returns each learner's first attempt at each exercise, in the order of their own lines.
 pub fn firsts(attempts: [Attempt]) -> Firsts {
   // Nothing is made up.
   claim every kept in result.attempts { attempts.has(kept) }
@@ -64,6 +64,11 @@ pub fn firsts(attempts: [Attempt]) -> Firsts {
 
   // Nobody is counted twice at one exercise.
   claim has_no_retry(result.attempts)
+
+  // Later steps settle ties by this order, so where a retry is listed mustn't affect it.
+  claim every at in 1..result.attempts.size {
+    result.attempts[at - 1].line() <= result.attempts[at].line()
+  }
 
   claim every kept in result.attempts {
     result.disputed.has(kept.pair()) == is_disputed(kept, attempts)
@@ -98,7 +103,9 @@ pub fn firsts(attempts: [Attempt]) -> Firsts {
     earliest[pair] = attempt
   }
 
-  Firsts { attempts: earliest.values(), disputed }
+  var in_order = earliest.values()
+  in_order.sort_by(kept => kept.line())
+  Firsts { attempts: in_order, disputed }
 }
 
 // Finds one of `counted` that has a higher number than another attempt by that learner at that
@@ -159,6 +166,6 @@ pub fn count_lacking_first(earliest: [Attempt], all: [Attempt]) -> Size {
 test "a retry doesn't count, even if it's listed first" {
   first = Attempt { learner: 0, exercise: 0, passed: false, when: (1, 0, 3) }
   retry = Attempt { ..first, passed: true, when: (2, 0, 2) }
-  other = Attempt { ..retry, learner: 1 }
+  other = Attempt { ..retry, learner: 1, when: (2, 0, 4) }
   expect firsts([retry, first, other]).attempts == [first, other]
 }
