@@ -68,10 +68,14 @@ take two minutes, and twice as many take eight times as long.
 
 ## What's proved, and what's tested
 Proved, for runs that get as far as a chart:
-- **First attempts.** Of the rows that were parsed, exactly one counts for each learner and exercise,
-  and it's the earliest, and none has a lower attempt number. A row that can't be parsed stops the
-  command. Splitting the file into rows, and reading their cells and times, are only tested.
-- **Every exercise, once.** Each tried exercise is in exactly one group, with its own name and
+- **First attempts.** A row numbered 2 or more never counts. Of the rows that were parsed, exactly one
+  counts for each learner and exercise that has any other kind, and it's the earliest, and none has a
+  lower attempt number. A learner or an exercise with no counted row is dropped. A row that can't be
+  parsed stops the command. Splitting the file into rows, and reading their cells and times, are only
+  tested.
+- **Cautions.** Given the parsed rows, the counts of retries left out and of results settled by row
+  order are exact. That the cautions are shown when they should be is only tested.
+- **Every exercise, once.** Each counted exercise is in exactly one group, with its own name and
   position, and its counts are of all its first attempts and no others. No two share a position.
   That the positions follow `--course`, or the learners' paths, is only tested.
 - **Beyond the scale.** If those attempts are all passes, it has no difficulty and is beyond the
@@ -85,20 +89,23 @@ Proved, for runs that get as far as a chart:
   which is checked on every run.
 - **Findings.** Given a ruler's difficulties, margins and counts of learners, the gaps, steep steps
   and early exercises that are found are exactly those that the rules above describe, each once.
-- **Walls.** The walls that are found are exactly those that the rule describes, with the right counts
-  of first attempts, and none has a difficulty. One could be chance just when fewer than ten failed.
+- **Walls.** Given where each exercise is placed, the walls that are found are exactly those that the
+  rule describes, with the right counts of first attempts, and none has a difficulty. One could be
+  chance just when fewer than ten of those learners failed it.
 - **Chance.** A gap or a step "could be chance" just when its ends' margins meet. An early exercise
   could be, unless it's both a jump above and clear of the margins of most of the next five, or it's
   beyond the top and ten or more who failed it passed a later one. Counting those is only tested.
 - **Rows.** The function that spreads the rows beside a ruler puts them a line apart, within the
   height that it's given. That names are drawn on those rows is only tested.
 
-It's also proved that the command hands the chart and the report the groups made from what it read.
-The proofs stop there. Tests read the SVG back, and check where names, bars and highlights are drawn.
+It's also proved that the command hands the chart and the report the groups made from what it read,
+and those two counts. The proofs stop there. Tests read the SVG back, and check where names, bars and
+highlights are drawn.
 
 Also only tested:
 - The difficulties, margins and skills, against exact small cases, a list of every way to get each
   score, and simulated courses with known difficulties.
+- That a row which doesn't count changes nothing but the cautions, wherever it is in the file.
 - Cliffs, and which ruler an exercise off the scale is shown with, against plain models.
 - That no learner's id is shown, by running the command on files that differ only in their ids. An id
   that the file has in its exercise column is taken for an exercise's name.

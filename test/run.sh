@@ -42,6 +42,18 @@ expect_text out '1,000,000 first attempts'
 expect_text out 'Too early: "Task 30"'
 [ "$(grep -c '>too early<' large.svg)" = 1 ]
 
+# The same school ends in a wall. Its export also has a retry of each first try at the wall, and
+# 1,000 learners with nothing but a retry.
+awk -F, 'NR == 1 { print $0 ",attempt"; next } { print $0 ",1" }
+  $2 == "Task 100" { print $1 ",Boss,0,1"; print $1 ",Boss,1,1" }
+  $2 == "Task 100" && $1 <= 1000 { print "late-" $1 ",Boss,1,2" }' large.csv > wall.csv
+expect_exit 0 "$PROGRAM" wall.csv --out wall.svg
+expect_text out '10,000 learners, 101 exercises, 1,010,000 first attempts'
+expect_text out "aren't in the file: 1,000."
+expect_text out 'row order alone: 10,000.'
+expect_text out 'Wall: "Boss" was failed by'
+[ "$(grep -c '>wall<' wall.svg)" = 1 ]
+
 expect_exit 2 "$PROGRAM" missing
 expect_text err 'no such file or folder'
 
