@@ -123,8 +123,7 @@ fn Gradebook.renumbered(self) -> Gradebook {
   var learners = Renumbering(@learner_count), exercises = Renumbering(@exercises.size)
   var counted = List<Attempt>()
   counted.reserve(@attempts.size)
-  for at, attempt in @attempts {
-    invariant counted.size == at and exercises.new_numbers.size == @exercises.size
+  for attempt in @attempts {
     invariant every done, now in counted {
       was = @attempts[done]
       now.passed == was.passed
@@ -133,12 +132,13 @@ fn Gradebook.renumbered(self) -> Gradebook {
         and exercises.old_numbers.get(now.exercise) == was.exercise
     }
 
-    invariant every number in 0..exercises.old_numbers.size {
-      any now in counted { now.exercise == number }
-    }
-
+    // A number is only given out for an attempt, so no learner or exercise is without one.
     invariant every number in 0..learners.old_numbers.size {
       any now in counted { now.learner == number }
+    }
+
+    invariant every number in 0..exercises.old_numbers.size {
+      any now in counted { now.exercise == number }
     }
 
     learner = learners.number_of(attempt.learner)

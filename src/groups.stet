@@ -142,8 +142,6 @@ fn find_homes(cores: [Int?], edges: [Edge]) -> List<Int?> {
 
       home = homes[node] else continue
       for neighbor in homeless_neighbors[node] {
-        invariant every voted, _ in votes { homes.get(voted) is some(none) }
-
         if homes[neighbor] is none { votes.get_or_insert(neighbor, Map()).increment(home) }
       }
     }
