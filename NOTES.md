@@ -13,6 +13,10 @@ None.
    No wall gets a difficulty.
 6. Every exercise with a first attempt is named, and no name on a ruler covers another.
 7. No learner's id appears in anything that the command prints or saves.
+8. A saved plan has every name in the course exactly once. Only an exercise that has a difficulty, is
+   too early beyond chance and isn't kept moves, and only later among those that stay.
+9. No advice compares numbers across rulers, or gives a difficulty to an exercise that has none.
+10. Every steep step, wall, cliff and early exercise that would remain beyond chance gets advice.
 
 ## Other rules
 - Names are trimmed, and then have to match exactly: "loops" and "Loops" are two exercises.
@@ -40,7 +44,22 @@ None.
 - The cautions come in this order: separate groups, a guessed order, retries left out, results
   settled by row order, and who goes on. Each is whole on a line of its own.
 - A long name is cut short beside the ruler, and is whole in its tooltip.
-- `--out` refuses to replace a file that's named as an input, or that holds just what came by
-  standard input.
+- The name at the top of a steep step is tagged "steep" or "steep?", unless it's too early.
+- A mover looks for the first later exercise on its ruler that's at least as hard and isn't too early
+  at all, going by today's findings. It lands just after the last one before that which is on its
+  ruler and stays, or after the ruler's last if there's no such exercise. Movers that land together go
+  easiest first, and ties keep their order. The new order gets no second round of moves.
+- A group's advice follows its findings: moves, then cliffs beyond chance, then one line for each
+  exercise that would be a wall, too early or the top of a steep step, if any of those is beyond chance.
+  The line is for the first of the three that applies. Gaps get none. Groups keep today's numbers.
+- A steep step gets as many additions as it has whole jumps. Their targets split it evenly, and are
+  rounded to a hundredth toward the easier end.
+- A line of the course list is taken for an exercise's name. An untried one is in the saved plan, and
+  nowhere else.
+- A `--keep` name is trimmed, and has to be an exercise that's shown. If it isn't, it's not quoted,
+  since it could be a learner's id.
+- `--out` and `--plan` refuse to replace a file that's named as an input, or that holds just what came
+  by standard input. They can't be the same file, even a new one. A refusal saves nothing.
+- The plan is saved before the chart, so if it can't be written, there's no chart or report.
 - The exit code is 1 for input that can't be used, and 2 for a wrong option or a file that can't be
-  read or written, which includes a course list that isn't UTF-8.
+  read or written, which includes a course list that isn't UTF-8, and `--keep` without `--plan`.
