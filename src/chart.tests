@@ -253,6 +253,22 @@ test "each wall is tagged beside its name, with no difficulty, and nothing else 
   }
 }
 
+test "the top of a steep step is tagged, unless it's too early, and nothing else is" (seed: u32) {
+  panel = random_panel(seed)
+  jump: Jump = each(0.01, 1)
+  found = findings.of(panel, jump)
+  steps = found.steep_steps.filter(step => not found.too_early.has(step.to.position))
+  shapes = shapes_of(panel, jump)
+  tags = shapes.filter(shape => shape.words()?.starts_with("steep") == true)
+  expect tags.size == steps.size
+  for step in steps {
+    name = shapes[find_name(shapes, step.to.name)]
+    expect name.has_fill(:steep)
+    expect tags.first_where(tag => (tag.y() - name.y()).abs() <= 1)?.words()
+      == if step.confidence is :sure { "steep" } else { "steep?" }
+  }
+}
+
 test "the cautions are in order, each whole on a line of its own, within the page" {
   book = grid("10.. 01.. ..10 ..01")
   order = course.guess(book)

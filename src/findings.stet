@@ -173,6 +173,10 @@ pub data Findings {
   walls: Map<Size, Wall> = Map(),
 }
 
+pub fn Findings.step_up_to(self, position: Size) -> Climb? {
+  @steep_steps.first_where(step => step.to.position == position)
+}
+
 fn first_with(panel: Panel, difficulty: Logits) -> Exercise {
   panel.exercises.first_where(exercise => exercise.measure()?.difficulty == difficulty)
     else panic("the difficulty is an exercise's")

@@ -46,8 +46,12 @@ fn tag_of(exercise: Exercise, found: Findings) -> Tag? {
     return Tag { words: hedged("too early", confidence), color: :early }
   }
 
-  wall = try found.walls.get(exercise.position)
-  Tag { words: hedged("wall", wall.confidence()), color: :wall }
+  if found.walls.get(exercise.position) is some(wall) {
+    return Tag { words: hedged("wall", wall.confidence()), color: :wall }
+  }
+
+  step = try found.step_up_to(exercise.position)
+  Tag { words: hedged("steep", step.confidence), color: :steep }
 }
 
 pub fn label(exercise: Exercise, found: Findings, y: Int) -> Html {
@@ -200,7 +204,7 @@ fn Ruler.path(self) -> List<Html> {
     point = @path_point(at)
     position = mark.exercise.position
     if at > 0 { lines.push(svg.line(@path_point(at - 1), point, :faint, 2)) }
-    steep_step = @found.steep_steps.first_where(step => step.to.position == position)
+    steep_step = @found.step_up_to(position)
     if steep_step is some(step) {
       from = @marks.find_where(other => other.exercise.position == step.from.position)
         else panic("a step starts on the ruler")
