@@ -4,8 +4,13 @@ import unicode
 import ./attempts { Attempt }
 import ./gradebook { Gradebook }
 
-// `positions` has each exercise's place in the course, counting from 1.
-pub type Course { pub readonly positions: List<Size>, pub readonly is_guessed: Bool }
+pub type Course {
+  // The whole course in order, including what nobody tried.
+  pub readonly names: List<Text>,
+  // Each exercise's place among those, counting from 1.
+  pub readonly positions: List<Size>,
+  pub readonly is_guessed: Bool,
+}
   // No two exercises share a place, so a finding can name one by its position.
   claim @positions.all_distinct(position => position)
 
@@ -13,13 +18,15 @@ pub type Course { pub readonly positions: List<Size>, pub readonly is_guessed: B
 // file.
 pub type ListError = repeated(Text) | repeated_line(Int) | left_out(Text)
 
+const byte_order_mark = "\u{feff}"
+
 // Reads a teacher's list, which has a name on each line. It may name exercises that nobody tried.
 pub fn from_list(exercises: [Text], list: Str) -> Course {
   proved require exercises.all_distinct(name => name)
   claim if succeeds { result.positions.size == exercises.size }
 
   var listed = Map<Text, Size>()
-  for at, line in list.trim_prefix("\u{feff}").lines() {
+  for at, line in list.trim_prefix(byte_order_mark).lines() {
     invariant every index, entry in listed.entry_list() { entry.value == index + 1 }
 
     name = unicode.trim(line)
@@ -36,7 +43,15 @@ pub fn from_list(exercises: [Text], list: Str) -> Course {
   }
 
   positions = exercises.map(name => listed.get(name) else fail ListError.left_out(name))
-  Course { positions, is_guessed: false }
+  Course { names: listed.keys(), positions, is_guessed: false }
+}
+
+// Writes a list that `from_list` reads back.
+pub fn to_list(names: [Text]) -> Text {
+  list = names.map(name => "{name}\n").join("")
+
+  // Reading drops a mark at the very start, so a blank line protects a name that begins with one.
+  if list.starts_with(byte_order_mark) { "\n{list}" } else { list }
 }
 
 // An exercise that most of those who tried both came to after another, and by how many learners.
@@ -102,7 +117,7 @@ pub fn guess(book: Gradebook) -> Course {
     }
   }
 
-  var positions = List.filled(book.exercises.size, Size(0))
+  var names = List<Text>(), positions = List.filled(book.exercises.size, Size(0))
   var waiting = Set.of(in_order.map(attempt => attempt.exercise)).keys()
   for position in 1..positions.size + 1 {
     invariant positions.size == book.exercises.size and waiting.all_distinct(exercise => exercise)
@@ -114,11 +129,12 @@ pub fn guess(book: Gradebook) -> Course {
 
     best = waiting.find_min_by(exercise => objections[exercise])
     next = waiting.remove(best else panic("every exercise was tried"))
+    names.push(book.exercises[next])
     positions[next] = position
     for Follower { exercise, majority } in followers[next] {
       objections[exercise].add(-majority, circles[next] == circles[exercise])
     }
   }
 
-  Course { positions, is_guessed: true }
+  Course { names, positions, is_guessed: true }
 }

@@ -4,6 +4,15 @@ expect from_list(["b", "a"], "\u{feff}a\r\n\r\nuntried\r\n b \r\n").positions ==
 expect from_list(["a", "b"], "a\n") fails :left_out("b")
 expect from_list(["a"], "a\na\n") fails :repeated("a")
 
+expect from_list(["b", "a"], "a\r\n\r\nuntried\r\n b \r\n").names == ["a", "untried", "b"]
+expect to_list(["a", "b c"]) == "a\nb c\n"
+
+test "a written list is read back, whatever its names hold" (other: Text) {
+  odd: Text = each("\u{feff}a", "\u{feff}", "\"a\", b", "a\tb\u{1}", "a\u{2028}b", "a\rb", "# a")
+  names = [odd] + from_list([], "x{other.replace("\n", " ")}").names
+  expect from_list(names, to_list(names)).names == names
+}
+
 // Each word is the path that one learner took, with a letter for each exercise.
 fn guessed_order(paths: Str) -> Text {
   var text = "learner,exercise,passed\n"
@@ -12,8 +21,10 @@ fn guessed_order(paths: Str) -> Text {
   }
 
   book = gradebook.read(text)
-  var names = List.filled(book.exercises.size, "")
-  for exercise, position in guess(book).positions { names[position - 1] = book.exercises[exercise] }
+  var names = List<Text>.filled(book.exercises.size, "")
+  order = guess(book)
+  for exercise, position in order.positions { names[position - 1] = book.exercises[exercise] }
+  expect order.names == names
   names.join("")
 }
 
