@@ -186,19 +186,36 @@ fn which_end(attempts: [Attempt], fitted: fit.Fit) -> Beyond {
 }
 
 // For each learner who passed anything on the ruler, the last position at which they did.
-fn find_last_passes(
-  fitted: fit.Fit,
-  order: Course,
-  by_exercise: Map<Size, List<Attempt>>,
-) -> Map<Size, Size> {
+fn find_last_passes(exercises: [Exercise]) -> Map<Size, Size> {
   var last_passes = Map<Size, Size>()
-  for exercise in fitted.exercises.keys().sorted_by(number => order.positions[number]) {
-    for attempt in by_exercise[exercise] {
-      if attempt.passed { last_passes[attempt.learner] = order.positions[exercise] }
+  on_ruler = exercises.filter(exercise => exercise.place is :on_scale(_))
+  for exercise in on_ruler.sorted_by(exercise => exercise.position) {
+    for outcome in exercise.outcomes.value {
+      if outcome.passed { last_passes[outcome.learner] = exercise.position }
     }
   }
 
   last_passes
+}
+
+// Fills in `passed_later`, which depends on the order of a panel's exercises.
+fn count_later_passes(exercises: [Exercise]) -> List<Exercise> {
+  last_passes = find_last_passes(exercises)
+  exercises.map(exercise => Exercise {
+    ..exercise,
+    passed_later: exercise.outcomes.value.count(
+      outcome => not outcome.passed
+        and last_passes.get(outcome.learner) is some(last)
+        and last > exercise.position
+    ),
+  })
+}
+
+// The panel as it would be if its exercises came in this order, numbered from 1. The fit doesn't
+// depend on their order, so it isn't made again.
+pub fn Panel.reordered(self, order: [Exercise]) -> Panel {
+  renumbered = List.filled_by(order.size, at => Exercise { ..order[at], position: at + 1 })
+  Panel { ..self, exercises: count_later_passes(renumbered) }
 }
 
 fn find_cliffs(panels: [Panel], by_learner: Map<Size, List<Attempt>>) -> List<List<Cliff>> {
@@ -253,7 +270,6 @@ fn place_exercise(
   number: Size,
   own: [Attempt],
   fitted: fit.Fit,
-  last_passes: Map<Size, Size>,
   book: Gradebook,
   order: Course,
 ) -> Exercise {
@@ -263,20 +279,13 @@ fn place_exercise(
     result.place is :on_scale(_)
   }
 
-  position = order.positions[number]
-  passed_later = own.count(
-    attempt => not attempt.passed
-      and last_passes.get(attempt.learner) is some(last)
-      and last > position
-  )
   Exercise(
     number,
     book.exercises[number],
-    position,
+    order.positions[number],
     own.map(attempt => Outcome { learner: attempt.learner, passed: attempt.passed }),
     fitted.exercises.get(number).map(estimate => to_measure(estimate)),
     which_end(own, fitted),
-    passed_later,
   )
 }
 
@@ -296,11 +305,9 @@ fn panel_of(
   claim if succeeds { is_panel_of(result, group, book, order) }
 
   fitted = fit.of(group.core)
-  last_passes = find_last_passes(fitted, order, by_exercise)
-  exercises = group.exercises.map(
-    number => place_exercise(number, by_exercise[number], fitted, last_passes, book, order)
-  )
-  Panel(exercises, place_learners(group, fitted, by_learner))
+  exercises =
+    group.exercises.map(number => place_exercise(number, by_exercise[number], fitted, book, order))
+  Panel(count_later_passes(exercises), place_learners(group, fitted, by_learner))
 }
 
 // Fits each group by itself. The panels are in the order of their first exercises.

@@ -1,4 +1,5 @@
-import ./samples { csv_of, grid, random_rows, random_school }
+import random
+import ./samples { csv_of, grid, random_course, random_rows, random_school }
 
 fn panels_of(book: Gradebook) -> List<Panel> { of(book, course.guess(book)) }
 
@@ -162,4 +163,17 @@ test "only learners with a skill decide which ruler an exercise is shown with" {
     panels_of(grid("10..1 01..1 11..1 11..1 ..101 ..011 ..011")) else panic("two groups")
   expect few.learners.count() == 4 and few.exercises.size == 2
   expect many.exercises.map(exercise => exercise.name) == ["C", "D", "E"]
+}
+
+test "a reordered panel has what a new fit to a course in that order would" (seed: u32) {
+  book = each(random_course(seed), random_school(seed))
+  var rng = random.new(seed)
+  for panel in panels_of(book) {
+    var order = copy panel.exercises
+    rng.shuffle(edit order)
+    names = order.map(exercise => exercise.name)
+    list = course.to_list(names + book.exercises.filter(name => not names.has(name)))
+    refitted = of(book, course.from_list(book.exercises, list))[0]
+    expect panel.reordered(order).exercises == refitted.exercises
+  }
 }
