@@ -1,19 +1,6 @@
 import ./course
 import ./gradebook
-import ./samples { outcomes, random_rows, random_school }
-
-// A course with these difficulties, in this order.
-fn course_of(difficulties: [Logits], margin: Logits = 0.2) -> Panel {
-  exercises = List.filled_by(
-    difficulties.size,
-    at => Exercise(at, "", at + 1, outcomes([true, false]), Measure {
-      difficulty: difficulties[at],
-      margin,
-    }),
-  )
-
-  Panel(exercises, panels.Learners { skills: [0.0, 0.5, 0.7, 1.0] })
-}
+import ./samples { course_of, outcomes, random_rows, random_school }
 
 fn early_in(difficulties: [Logits]) -> List<Size> {
   of(course_of(difficulties), 1).too_early.keys()

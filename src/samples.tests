@@ -1,6 +1,7 @@
 // Gradebooks for the other tests.
 import random
 import ./attempts { Attempt }
+import ./course { Course }
 import ./gradebook { Gradebook }
 import ./panels { Beyond, Exercise, Learners, Logits, Measure, Outcome, Panel }
 
@@ -117,4 +118,43 @@ pub fn random_course(seed: u32) -> Gradebook {
   }
 
   gradebook.read(text)
+}
+
+// A course with these difficulties, in this order. Its exercises are A, B and so on.
+pub fn course_of(difficulties: [Logits], margin: Logits = 0.2) -> Panel {
+  exercises = List.filled_by(
+    difficulties.size,
+    at => Exercise(at, "{Char(u8(65 + at))}", at + 1, outcomes([true, false]), Measure {
+      difficulty: difficulties[at],
+      margin,
+    }),
+  )
+
+  Panel(exercises, Learners { skills: [0.0, 0.5, 0.7, 1.0] })
+}
+
+// Two classes whose bumpy courses are shuffled together, with names that nobody tried. Some
+// exercises are failed by all, and some learners pass in one class and then fail in the other.
+pub fn random_syllabus(seed: u32) -> (Gradebook, Course) {
+  var rng = random.new(seed), text = "learner,exercise,passed\n", list = ""
+  chances = List.filled_by(14, _ => [0.9, 0.9, 0.8, 0.5, 0.15, 0.1, 0.0][rng.below(7)])
+  classes = List.filled_by(14, at => Int(at > 0 and rng.chance(0.3)))
+  for learner in 0..5 + rng.below(90) {
+    for exercise, chance in chances {
+      if classes[exercise] != learner % 2 or (exercise > 0 and rng.chance(0.1)) { continue }
+      text += "{learner},Task {exercise},{rng.chance(chance)}\n"
+    }
+  }
+
+  for learner in 0..rng.below(15) {
+    text += "both-{learner},Task 0,1\nboth-{learner},Task {classes.find(1) else 1},0\n"
+  }
+
+  for exercise in 0..14 {
+    list += "Task {exercise}\n"
+    if rng.chance(0.2) { list += "Video {exercise}\n" }
+  }
+
+  book = gradebook.read(text)
+  (book, course.from_list(book.exercises, list))
 }
