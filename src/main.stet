@@ -1,14 +1,17 @@
 // The command: reads the files that it's given, and prints or saves the result.
 import cli
 import csv
+import file_details
 import io
 import system
+import unicode
 import ./chart
 import ./course
 import ./findings
 import ./fit
 import ./gradebook
 import ./panels
+import ./plan
 import ./report
 
 // Places exercise difficulty and learner skill on one ruler.
@@ -17,10 +20,16 @@ data Options {
   out: cli.File?,            // save the SVG here, and print a report in its place
   course: cli.File?,         // the exercises in order, with a name on each line
   jump: findings.Jump = 1,   // highlight differences of at least this many logits
-}
+  plan: cli.File?,           // save a gentler order here, and say what's left to do
+  keep: List<Text>,          // an exercise that the plan mustn't move
+} where keep.is_empty() or plan is not none, "--keep needs --plan"
 
 Options is cli.Cli {
-  attempts as "ATTEMPTS", out as "-o --out", jump as "--jump LOGITS"
+  attempts as "ATTEMPTS",
+  out as "-o --out",
+  jump as "--jump LOGITS",
+  plan as "--plan PATH",
+  keep as "--keep NAME"
 }
 
 // A mistake in what the command was given, as a message for the user.
@@ -56,13 +65,54 @@ fn is_file_of(path: Path, bytes: [u8]) -> Bool {
   stat.kind is :file and stat.size == bytes.size and io.read(path) == bytes
 }
 
-fn would_overwrite_input(options: Options, attempts: [u8]) -> Bool {
-  out = options.out else return false
+fn would_overwrite_input(output: cli.File?, options: Options, attempts: [u8]) -> Bool {
+  out = output else return false
 
   // A pipe doesn't say which file it came from, so that's known by its contents.
   if options.attempts.path() is none and is_file_of(out.path(), attempts) { return true }
   inputs = [options.attempts.path(), options.course?.path()]
   inputs.any(input => input is some(path) and io.is_same_file(path, out.path()))
+}
+
+fn is_same_output(first: Path, second: Path) -> Bool {
+  if io.exists(first) or io.exists(second) { return io.is_same_file(first, second) }
+
+  // A file that isn't there yet is known by its full path, even if a link leads to it.
+  a = file_details.resolve_link(first)
+  b = file_details.resolve_link(second)
+  io.is_within(a, b) and io.is_within(b, a)
+}
+
+fn check_outputs(options: Options, attempts: [u8]) {
+  if would_overwrite_input(options.out, options, attempts) {
+    fail BadInput { message: "--out is one of the inputs" }
+  }
+
+  if would_overwrite_input(options.plan, options, attempts) {
+    fail BadInput { message: "--plan is one of the inputs" }
+  }
+
+  if options.plan is some(list)
+      and options.out is some(out)
+      and is_same_output(list.path(), out.path()) {
+    fail BadInput { message: "--plan is the same file as --out" }
+  }
+}
+
+// A wrong name isn't quoted, since it could be a learner's id.
+fn read_kept(given: [Text], book: gradebook.Gradebook) -> Set<Text> {
+  var kept = Set<Text>()
+  for at, untrimmed in given {
+    name = unicode.trim(untrimmed)
+    if not book.exercises.has(name) {
+      which: Text = if given.size > 1 { " {at + 1} of {given.size}" } else { "" }
+      fail BadInput { message: "--keep{which} names no exercise that's shown" }
+    }
+
+    kept.add(name)
+  }
+
+  kept
 }
 
 fn run(options: Options) {
@@ -89,13 +139,16 @@ fn run(options: Options) {
   }
 
   attempts = io.reader_or_stdin(options.attempts.path()).read_all()
-  if would_overwrite_input(options, attempts) {
-    fail BadInput { message: "--out is one of the inputs" }
-  }
-
+  check_outputs(options, attempts)
   book = read_gradebook(attempts)
   order = if options.course is some(file) { read_course(file, book) } else { course.guess(book) }
+  kept = read_kept(options.keep, book)
   all = panels.of(book, order)
+  if options.plan is some(file) {
+    plans = all.map(panel => plan.of(panel, options.jump, kept))
+    io.save_or_print(file.path(), add => add(course.to_list(plan.names(order, plans))))
+  }
+
   picture = chart.draw(all, order, book.doubts, options.jump)
   io.save_or_print(options.out?.path(), add => add(picture))
   if options.out is not none {

@@ -170,9 +170,10 @@ fn damaged_csv(seed: u32, letter: Str) -> Text {
 
 test "nothing that's printed or saved depends on the learners' ids" (seed: u32) with scenarios {
   with_tool(() => {
-    printed = run_command("- -o a.svg", input: damaged_csv(seed, "Q"))
-    expect printed == run_command("- -o b.svg", input: damaged_csv(seed, "Z"))
-    expect read_file("a.svg") == read_file("b.svg")
+    (plan_a, plan_b) = each(("", ""), (" --plan a", " --plan b"))
+    printed = run_command("- -o a.svg{plan_a}", input: damaged_csv(seed, "Q"))
+    expect printed == run_command("- -o b.svg{plan_b}", input: damaged_csv(seed, "Z"))
+    expect read_file("a.svg") == read_file("b.svg") and read_file("a") == read_file("b")
   })
 }
 
@@ -192,15 +193,18 @@ fn check_report(attempts: Str, list: Str, expected: Str) {
   })
 }
 
-// Like `check_report`, for a grid of results as in `samples.grid`, with these names for its
-// columns.
-fn check_grid(names: [Str], rows: Str, expected: Str) {
+// A grid of results as in `samples.grid`, with these names for its columns.
+fn csv_of_grid(names: [Str], rows: Str) -> Text {
   var attempts = "learner,exercise,passed\n"
   for attempt in samples.grid(rows).attempts {
     attempts += "k{attempt.learner + 1},{names[attempt.exercise]},{Int(attempt.passed)}\n"
   }
 
-  check_report(attempts, names.join("\n"), expected)
+  attempts
+}
+
+fn check_grid(names: [Str], rows: Str, expected: Str) {
+  check_report(csv_of_grid(names, rows), names.join("\n"), expected)
 }
 
 test "a last exercise that everyone failed is a wall" with scenarios {
@@ -420,5 +424,46 @@ test "a retry at the top of the file doesn't move an exercise to another ruler" 
     rows = two_classes + "a,Shared,1,1\nc,Shared,1,1\n"
     expect run_command("- -o c.svg", input: "{header}c,Shared,1,2\n{rows}")
       == run_command("- -o c.svg", input: header + rows)
+  })
+}
+
+test "--plan saves the new order, with or without --out or --course" with scenarios {
+  with_tool(() => {
+    // B is surely too early, and E is as hard as it is.
+    rows = "10110 ".repeat(30) + "11000 10001 01100 00101 01010 00011 ".repeat(2)
+    write_file("in.csv", csv_of_grid(["A", "B", "C", "D", "E"], rows))
+    write_file("order", "A\nB\nVideo\nC\nD\nQuiz\nE\n")
+    out = each("", " -o c.svg")
+    expect run_command("in.csv --course order --plan p{out}").exit_code == 0
+    expect read_file("p") == "A\nVideo\nC\nD\nB\nQuiz\nE\n"
+    expect run_command("in.csv --plan p{out}").exit_code == 0
+    expect read_file("p") == "A\nC\nD\nB\nE\n"
+    expect run_command("in.csv --plan p --keep A --keep B{out}").exit_code == 0
+    expect read_file("p") == "A\nB\nC\nD\nE\n"
+  })
+}
+
+test "a plan that's refused saves nothing" with scenarios {
+  (arguments, expected) = each(
+    ("in.csv --plan ./in.csv", refusal(1, "--plan is one of the inputs")),
+    ("- --plan in.csv", refusal(1, "--plan is one of the inputs")),
+    ("in.csv --plan order", refusal(1, "--plan is one of the inputs")),
+    ("in.csv --plan ./c.svg", refusal(1, "--plan is the same file as --out")),
+    ("in.csv --plan p --keep loops", refusal(1, "--keep names no exercise that's shown")),
+    ("in.csv --plan p --keep Video", refusal(1, "--keep names no exercise that's shown")),
+    (
+      "in.csv --plan p --keep Loops --keep kid-1",
+      refusal(1, "--keep 2 of 2 names no exercise that's shown"),
+    ),
+    ("in.csv --keep Loops", refusal(2, "--keep needs --plan (see --help)")),
+    ("in.csv --plan no/p", refusal(2, "\"no/p\": no such file or folder")),
+  )
+  old_chart: Text? = each(none, "old")
+  with_tool(() => {
+    write_file("order", "Print\nVideo\nLoops\n")
+    if old_chart is some(text) { write_file("c.svg", text) }
+    expect run_command("{arguments} --course order -o c.svg", input: two_exercises) == expected
+    expect read_file("in.csv") == two_exercises and read_file("order") == "Print\nVideo\nLoops\n"
+    expect read_file("c.svg") == old_chart and read_file("p") is none
   })
 }

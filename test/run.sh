@@ -25,6 +25,16 @@ expect_text out '4 first attempts'
 expect_exit 1 "$PROGRAM" - --out in.csv < in.csv
 expect_text in.csv 'a,Print,1'
 
+# A link can't make the chart replace the plan, even if it leads to a file that isn't there yet.
+ln -s new.svg link
+expect_exit 1 "$PROGRAM" in.csv --out new.svg --plan link
+expect_text err '--plan is the same file as --out'
+expect_exit 1 "$PROGRAM" in.csv --out link --plan new.svg
+[ ! -e new.svg ]
+
+"$PROGRAM" in.csv --out new.svg --plan /dev/stdout --keep ' Loops ' | cat > out
+[ "$(head -n 2 out)" = "$(printf 'Print\nLoops')" ]
+
 # A large school: 10,000 learners try 100 exercises, of which the 30th is far too hard.
 awk 'BEGIN {
   srand(1)
