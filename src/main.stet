@@ -75,7 +75,9 @@ fn would_overwrite_input(output: cli.File?, options: Options, attempts: [u8]) ->
 }
 
 fn is_same_output(first: Path, second: Path) -> Bool {
-  if io.exists(first) or io.exists(second) { return io.is_same_file(first, second) }
+  if io.stat(first) is not none or io.stat(second) is not none {
+    return io.is_same_file(first, second)
+  }
 
   // A file that isn't there yet is known by its full path, even if a link leads to it.
   a = file_details.resolve_link(first)
