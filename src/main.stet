@@ -132,7 +132,7 @@ fn run(options: Options) {
       and doubts == read.doubts
   }
 
-  claim before report.text(listed, _, doubts, jump) {
+  claim before report.text(listed, _, doubts, jump, _) {
     jump == options.jump
       and last panels.of returned made
       and identical(made, listed)
@@ -146,6 +146,7 @@ fn run(options: Options) {
   order = if options.course is some(file) { read_course(file, book) } else { course.guess(book) }
   kept = read_kept(options.keep, book)
   all = panels.of(book, order)
+  var plans = List<plan.Plan>()
   if options.plan is some(file) {
     plans = all.map(panel => plan.of(panel, options.jump, kept))
     io.save_or_print(file.path(), add => add(course.to_list(plan.names(order, plans))))
@@ -154,7 +155,7 @@ fn run(options: Options) {
   picture = chart.draw(all, order, book.doubts, options.jump)
   io.save_or_print(options.out?.path(), add => add(picture))
   if options.out is not none {
-    io.write_stdout(report.text(all, order, book.doubts, options.jump))
+    io.write_stdout(report.text(all, order, book.doubts, options.jump, plans))
   }
 }
 

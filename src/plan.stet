@@ -1,8 +1,8 @@
 // Plans a gentler course: a better order, and what would be left to do. Each ruler is planned
 // alone.
 import ./course { Course }
-import ./findings { Confidence, Jump }
-import ./panels { Exercise, Logits, Panel }
+import ./findings { Confidence, Findings, Jump }
+import ./panels { Cliff, Exercise, Logits, Panel }
 
 // Where a mover goes. `after` is today's position of an exercise that stays.
 pub data Landing { after: Size, difficulty: Logits }
@@ -57,12 +57,46 @@ fn rank(position: Size, landings: Landings) -> (Size, Bool, Logits, Size) {
   }
 }
 
-// The plan for one panel.
-pub data Plan { landings: Landings }
+// The difficulties of the exercises to add on a steep step, which split it evenly.
+fn targets(low: Logits, high: Logits, jump: Jump) -> List<Logits> {
+  rise = (high - low).units
+  count = rise / jump.units
+  List.filled_by(count, at => low + Logits.units(rise * (at + 1) / (count + 1)))
+}
+
+// What would be left to do about an exercise in the new order.
+pub type Remedy = review_wall | review_early | add_before(List<Logits>)
+
+fn remedy_at(position: Size, found: Findings, jump: Jump) -> Remedy? {
+  wall = found.walls.get(position)?.confidence()
+  early = found.too_early.get(position)
+  step = found.step_up_to(position)
+  if wall != :sure and early != :sure and step?.confidence != :sure { return none }
+  if wall is not none { return :review_wall }
+  if early is not none { return :review_early }
+  step.map(climb => Remedy.add_before(targets(climb.low, climb.high, jump)))
+}
+
+// An exercise in the new order. It keeps today's position, which is the number that's shown.
+pub data Stop { exercise: Exercise, remedy: Remedy? }
+
+// The plan for one panel. `cliffs` has those that need a bridge.
+pub data Plan { landings: Landings, stops: List<Stop>, cliffs: List<Cliff> }
+
+pub fn Plan.moves(self, exercise: Exercise) -> Bool { @landings.has(exercise.position) }
 
 // `kept` names the exercises that have to stay.
 pub fn of(panel: Panel, jump: Jump, kept: Set<Text>) -> Plan {
-  Plan { landings: find_landings(panel, findings.of(panel, jump).too_early, kept) }
+  landings = find_landings(panel, findings.of(panel, jump).too_early, kept)
+  order = panel.exercises.sorted_by(exercise => rank(exercise.position, landings))
+  remaining = findings.of(panel.reordered(order), jump)
+  stops = List.filled_by(order.size, at => Stop {
+    exercise: order[at],
+    remedy: remedy_at(at + 1, remaining, jump),
+  })
+
+  cliffs = panel.cliffs.filter(cliff => findings.when_one_way(cliff.learners) is :sure)
+  Plan { landings, stops, cliffs }
 }
 
 // The whole course in the new order.

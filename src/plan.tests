@@ -84,3 +84,17 @@ test "a course of several groups is reordered as the ticket says" (seed: u32) {
   (book, order) = random_syllabus(seed)
   check_order(panels.of(book, order), order, each(0.3, 1), some_of(order.names, seed))
 }
+
+expect targets(-1.28, 1.38, 1) == [-0.4, 0.49]
+expect targets(-2, -1, 1) == [-1.5]
+expect targets(-2, -0.01, 1) == [-1.01]
+expect targets(0, 0.02, 0.01) == [0, 0.01]
+
+fn remedies(difficulties: [Logits], margin: Logits) -> List<Remedy?> {
+  of(course_of(difficulties, margin), 1, Set()).stops.map(stop => stop.remedy)
+}
+
+test "an exercise that could be early by chance is reviewed if its step is sure" {
+  expect remedies([-1, 1, 0], margin: 0.5) == [none, :review_early, none]
+  expect remedies([0, 1, 0], margin: 0.5) == [none, none, none]
+}

@@ -5,6 +5,7 @@ import ./course { Course }
 import ./findings { Confidence, Findings, Jump }
 import ./gradebook { Doubts }
 import ./panels { Exercise, Logits, Panel }
+import ./plan { Plan, Remedy }
 
 // An exercise's name is outside text, which mustn't be able to control a terminal.
 pub fn quoted(name: Str) -> Text { "\"{printf.replace_control_chars(name)}\"" }
@@ -152,6 +153,39 @@ pub fn nothing_found(panel: Panel) -> Str {
   "There's no ruler here. That takes learners who differ over which exercises they pass."
 }
 
+fn remedy_text(remedy: Remedy, exercise: Exercise) -> Text {
+  name = quoted(exercise.name)
+  match remedy {
+    :review_wall => "Review {name}, which would be a wall"
+    :review_early => "Review {name}, which would come too early"
+    :add_before(targets) => {
+      count = targets.size.with_noun("exercise", "exercises")
+      "Add {count} just before {name}, at about {targets.map(target => signed(target)).join(", ")}"
+    }
+  }
+}
+
+// A line for each thing that the plan moves, or leaves to do.
+pub fn advice(planned: Plan) -> List<Text> {
+  var all = List<Text>()
+  for at, stop in planned.stops {
+    if not planned.moves(stop.exercise) { continue }
+    previous = planned.stops[at - 1].exercise
+    all.push("Move {quoted(stop.exercise.name)} to just after {quoted(previous.name)}")
+  }
+
+  for cliff in planned.cliffs {
+    all.push("Bridge the cliff from group {cliff.easier_panel + 1}. Its height can't be measured")
+  }
+
+  for stop in planned.stops {
+    if stop.remedy is some(remedy) { all.push(remedy_text(remedy, stop.exercise)) }
+  }
+
+  if all.is_empty() { all.push("No changes") }
+  all.map(sentence => "Plan: {sentence}.")
+}
+
 fn exercise_table(panel: Panel) -> Text {
   var rows: List<List<Text>> = [["#", "Exercise", "Difficulty", "Passed"]]
   for exercise in panel.exercises {
@@ -166,7 +200,8 @@ fn exercise_table(panel: Panel) -> Text {
   unicode.format_table(rows, [:right, :left, :right, :right])
 }
 
-pub fn text(all: [Panel], order: Course, doubts: Doubts, jump: Jump) -> Text {
+// `plans` has one for each panel, or is empty if no plan was asked for.
+pub fn text(all: [Panel], order: Course, doubts: Doubts, jump: Jump, plans: [Plan] = []) -> Text {
   var out = "{totals(all)}\n"
   for caution in cautions(all, order, doubts) { out += "{caution}\n" }
   for at, panel in all {
@@ -175,6 +210,9 @@ pub fn text(all: [Panel], order: Course, doubts: Doubts, jump: Jump) -> Text {
     said = remarks(panel, findings.of(panel, jump))
     for line in said { out += "{line.kind.title}: {line.text}\n" }
     if said.is_empty() { out += "{nothing_found(panel)}\n" }
+    if plans.get(at) is some(planned) {
+      for line in advice(planned) { out += "{line}\n" }
+    }
   }
 
   out

@@ -1,5 +1,7 @@
 import ./gradebook { Gradebook }
-import ./samples { csv_of, grid, random_course, random_panel, random_rows, random_school }
+import ./samples {
+  csv_of, grid, random_course, random_panel, random_rows, random_school, random_syllabus,
+}
 
 // Whether a line has this start and this part, and says that it could be chance just if it could.
 fn says(report: Str, start: Str, part: Str, confidence: Confidence) -> Bool {
@@ -131,4 +133,90 @@ test "a wall could be chance unless ten failed it, and its counts have commas" {
   )
   expect report_of("10. 01. " + "110 ".repeat(count))
     .ends_with("\nWall: \"C\" was failed by {ending}\n")
+}
+
+fn planned_report(book: Gradebook, order: Course, jump: Jump, kept: Set<Text> = Set()) -> Text {
+  all = panels.of(book, order)
+  text(all, order, book.doubts, jump, all.map(panel => plan.of(panel, jump, kept)))
+}
+
+test "advice follows the sentence that stands in for findings" {
+  book = grid("10. 01. ..1")
+  report = planned_report(book, course.guess(book), 1)
+  expect report.contains("nothing comes too early.\nPlan: No changes.\n\nGroup 2")
+  expect report.ends_with("which exercises they pass.\nPlan: No changes.\n")
+}
+
+test "a wall that a mover goes past is reviewed as too early" {
+  // Those who failed C passed A and B, and skipped D. So C is a wall until A comes after it.
+  book = grid("01.1 01.0 00.1 ".repeat(20) + "10.0 " + "110. ".repeat(10))
+  report = planned_report(book, course.from_list(book.exercises, "A\nB\nC\nD"), 1)
+  expect report.contains("\nWall: \"C\"")
+    and report.contains("Plan: Move \"A\" to just after \"D\".")
+  expect report.contains("Plan: Review \"C\", which would come too early.")
+}
+
+// The advice for a group in the ticket's words, from the report of a new fit to the saved list.
+fn advice_by_hand(panel: Panel, refitted: Panel, jump: Jump, kept: Set<Text>) -> List<Text> {
+  var lines = List<Text>()
+  early = findings.of(panel, jump).too_early
+  ruler = refitted.exercises.filter(shown => shown.measure() is not none)
+  for at, shown in ruler {
+    today = panel.exercises.first_where(other => other.name == shown.name) else panic("it's there")
+    if early.get(today.position) == :sure and not kept.has(shown.name) {
+      lines.push("Plan: Move \"{shown.name}\" to just after \"{ruler[at - 1].name}\".")
+    }
+  }
+
+  for cliff in panel.cliffs.filter(cliff => cliff.learners >= 10) {
+    group = cliff.easier_panel + 1
+    lines.push("Plan: Bridge the cliff from group {group}. Its height can't be measured.")
+  }
+
+  found = findings.of(refitted, jump)
+  for shown in refitted.exercises {
+    name = "\"{shown.name}\""
+    own = remarks(refitted, found).filter(said => said.text.starts_with(name))
+    if own.all(said => said.text.ends_with("could be chance.")) { continue }
+    if own.any(said => said.kind is :wall) {
+      lines.push("Plan: Review {name}, which would be a wall.")
+    } else if own.any(said => said.kind is :too_early) {
+      lines.push("Plan: Review {name}, which would come too early.")
+    } else {
+      step = found.steep_steps.first_where(step => step.to == shown) else panic("it's steep")
+      var count = 1
+      while jump * (count + 1) <= step.rise() { count += 1 }
+      targets = List.filled_by(
+        count,
+        at => (step.low * (count - at) + step.high * (at + 1)).div(count + 1, :floor),
+      )
+      exercises = if count == 1 { "exercise" } else { "exercises" }
+      levels = targets.map(target => signed(target)).join(", ")
+      lines.push("Plan: Add {count} {exercises} just before {name}, at about {levels}.")
+    }
+  }
+
+  if lines.is_empty() { ["Plan: No changes."] } else { lines }
+}
+
+test "each group ends with the advice that its saved order calls for, and nothing else changes" (
+  seed: u32,
+) {
+  (book, order) = random_syllabus(seed)
+  jump: Jump = each(0.3, 1)
+  kept = Set.of(["Task {seed % 14}"])
+  all = panels.of(book, order)
+  saved = course.to_list(plan.names(order, all.map(panel => plan.of(panel, jump, kept))))
+  refitted = panels.of(book, course.from_list(book.exercises, saved))
+
+  var sections = text(all, order, book.doubts, jump).split_text("\nGroup ").map(part => copy part)
+  for at, panel in all {
+    same = refitted.first_where(
+      other => other.exercises.any(shown => shown.name == panel.exercises[0].name)
+    ) else panic("it's fitted")
+    sections[sections.size - all.size + at] += advice_by_hand(panel, same, jump, kept).join("\n")
+      + "\n"
+  }
+
+  expect planned_report(book, order, jump, kept) == sections.join("\nGroup ")
 }
