@@ -6,6 +6,7 @@ import ./findings { Findings, Jump }
 import ./gradebook { Doubts }
 import ./layout { row_height }
 import ./panels { Beyond, Panel }
+import ./plan { Plan }
 import ./report
 import ./ruler { Ruler, margin, page_width, small }
 import ./svg { Block, Font }
@@ -100,7 +101,21 @@ fn draw_panel(panel: Panel, jump: Jump) -> Block {
   svg.stack(blocks)
 }
 
-pub fn draw(all: [Panel], order: Course, doubts: Doubts, jump: Jump) -> Text {
+fn draw_advice(advice: Str) -> Block {
+  font = Font { color: :plan }
+  indent = 32
+  rows = layout.wrapped(advice, font.size, page_width - 2 * margin - indent)
+  var shapes = List<Html>()
+  for at, row in rows {
+    left = if at == 0 { margin } else { margin + indent }
+    shapes.push(svg.text(left, 14 + at * row_height, row, font))
+  }
+
+  Block { height: rows.size * row_height + 2, shapes }
+}
+
+// `plans` has one for each panel, or is empty if no plan was asked for.
+pub fn draw(all: [Panel], order: Course, doubts: Doubts, jump: Jump, plans: [Plan] = []) -> Text {
   var blocks: List<Block> = [
     Block { height: margin },
     line_of_text(title, Font { size: 24, is_bold: true }),
@@ -123,6 +138,9 @@ pub fn draw(all: [Panel], order: Course, doubts: Doubts, jump: Jump) -> Text {
     }
 
     blocks.push(draw_panel(panel, jump))
+    if plans.get(at) is some(planned) {
+      for advice in report.advice(planned) { blocks.push(draw_advice(advice)) }
+    }
   }
 
   blocks.push(Block { height: 20 })

@@ -1,6 +1,8 @@
 import ./gradebook { Gradebook }
 import ./panels { Logits }
-import ./samples { csv_of, grid, random_course, random_panel, random_rows, random_school }
+import ./samples {
+  course_of, csv_of, grid, random_course, random_panel, random_rows, random_school, random_syllabus,
+}
 
 fn chart_of(book: Gradebook) -> Text {
   order = course.guess(book)
@@ -109,13 +111,15 @@ fn Shape.y(self, name: Str = "y") -> Int {
   @shift + (@attribute(name)?.to_int() else panic("it's a number"))
 }
 
+fn Shape.x(self, name: Str = "x") -> Int { @attribute(name)?.to_int() else panic("it's a number") }
+
 fn Shape.words(self) -> Str? { (try @source.strip_suffix("</text>")).cut_last('>').1 }
 
 fn Shape.has_fill(self, color: svg.Color) -> Bool { @attribute("fill") == color.code }
 
-fn shapes_of(panel: Panel, jump: Jump) -> List<Shape> {
+fn shapes_of(panel: Panel, jump: Jump, plans: [Plan] = []) -> List<Shape> {
   var shapes = List<Shape>(), shifts = List<Int>()
-  for line in draw([panel], course.from_list([], ""), Doubts {}, jump).lines() {
+  for line in draw([panel], course.from_list([], ""), Doubts {}, jump, plans).lines() {
     if line.strip_prefix("<g transform='translate(0 ") is some(rest) {
       shifts.push(rest.cut(')').0.to_int() else panic("it's a number"))
     } else if line.starts_with("<g>") {
@@ -286,4 +290,49 @@ test "the cautions are in order, each whole on a line of its own, within the pag
   for caution in cautions {
     expect layout.text_width(caution, small.size) <= F64(page_width - 2 * margin)
   }
+}
+
+// What a plan adds to a panel's chart. All that's there without a plan has to stay as it is.
+fn planned_shapes(panel: Panel, jump: Jump, planned: Plan) -> List<Shape> {
+  // The first three lines have the page's height, and the last ends it.
+  today = shapes_of(panel, jump)
+  shapes = shapes_of(panel, jump, [planned])
+  end = today.size - 1
+  expect shapes[3..end] == today[3..end]
+  copy shapes[end..shapes.size - 1]
+}
+
+test "each group's advice is under its own heading, and untried names are nowhere" (seed: u32) {
+  (book, order) = random_syllabus(seed)
+  all = panels.of(book, order)
+  plans = all.map(panel => plan.of(panel, 1, Set()))
+  picture = draw(all, order, book.doubts, 1, plans)
+  expect not picture.contains("Video")
+  words = words_in(picture).replace("&quot;", "\"")
+  for at, section in words.replace("|Group ", "|\n").lines().last_items(all.size) {
+    advice = report.advice(plans[at])
+    expect section.contains("|{advice.join("|")}|") and section.count("Plan: ") == advice.size
+  }
+}
+
+test "advice is whole and within the page, however long its names and lists are" {
+  name = each("W", "循环", "long words ").repeat(200).trim()
+  var exercises = copy course_of([3, 0, 0, 0]).exercises
+  measure = exercises[0].measure()
+  exercises[0] = panels.Exercise(0, name, 1, samples.outcomes([true, false]), measure)
+  panel = Panel(exercises, panels.Learners { skills: [0] })
+  planned = plan.of(panel, 0.01, Set())
+  advice = report.advice(planned)
+  expect advice.size == 2 and advice[1].starts_with("Plan: Add 300 exercises")
+
+  var shown = "", above = 0
+  for row in planned_shapes(panel, 0.01, planned).filter(shape => shape.has_fill(:plan)) {
+    words = (row.words() else break).replace("&quot;", "\"")
+    expect F64(row.x()) + layout.text_width(words, 13) <= F64(page_width - margin)
+    expect row.y() >= above + row_height
+    above = row.y()
+    shown += words
+  }
+
+  expect shown.replace(" ", "") == advice.join("").replace(" ", "")
 }

@@ -1,5 +1,6 @@
 // Where things go on the chart. Lengths are in pixels, and y grows downward.
 import unicode
+import unicode/wrapping
 import ./panels { Logits }
 
 pub const row_height = 20
@@ -108,4 +109,26 @@ pub fn shortened(text: Str, font_size: Int, room: Int) -> Text {
   }
 
   "{kept}…"
+}
+
+// Breaks the text into rows that fit in `room`. A word is only broken if it's too wide by itself.
+pub fn wrapped(text: Str, font_size: Int, room: Int) -> List<Text> {
+  var rows = List<Text>()
+  for words in wrapping.at_spaces(text, F64(room), word => text_width(word, font_size)) {
+    var row = "", width = 0.0
+    for letter in unicode.graphemes(words) {
+      letter_width = text_width(letter, font_size)
+      if width + letter_width > F64(room) {
+        rows.push(replace(edit row, ""))
+        width = 0.0
+      }
+
+      row += letter
+      width += letter_width
+    }
+
+    rows.push(row)
+  }
+
+  rows
 }

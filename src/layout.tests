@@ -6,6 +6,9 @@ expect shortened("Loops", 10, 40) == "Loops"
 expect shortened("Loops and more", 10, 40) == "Loop…"
 expect shortened("循环循环循环", 10, 40) == "循环…"
 
+expect wrapped("Loops and more", 10, 55) == ["Loops and", "more"]
+expect wrapped("a 循环循环循环循 b", 10, 45) == ["a", "循环循", "环循环", "循", "b"]
+
 test "a bin holds its lower end" {
   values: List<Logits> = [-0.01, 0, 0.49, 0.5]
   scale = Scale.covering(values, 0)

@@ -124,7 +124,7 @@ fn run(options: Options) {
     last gradebook.read returned read and identical(read, fitted)
   }
 
-  claim before chart.draw(drawn, _, doubts, jump) {
+  claim before chart.draw(drawn, _, doubts, jump, _) {
     jump == options.jump
       and last panels.of returned made
       and identical(made, drawn)
@@ -152,7 +152,7 @@ fn run(options: Options) {
     io.save_or_print(file.path(), add => add(course.to_list(plan.names(order, plans))))
   }
 
-  picture = chart.draw(all, order, book.doubts, options.jump)
+  picture = chart.draw(all, order, book.doubts, options.jump, plans)
   io.save_or_print(options.out?.path(), add => add(picture))
   if options.out is not none {
     io.write_stdout(report.text(all, order, book.doubts, options.jump, plans))

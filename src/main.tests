@@ -468,8 +468,13 @@ test "a plan that's refused saves nothing" with scenarios {
   })
 }
 
+// Checks the whole report, and that the chart has just the same advice.
 fn check_run(arguments: Str, expected: Str) {
   expect run_command(arguments) == CommandResult { exit_code: 0, stdout: "{expected}\n" }
+  picture = read_file("chart.svg") else panic("it's saved")
+  words = picture.replace("&#39;", "'").replace("&quot;", "\"")
+  advice = expected.lines().filter(line => line.starts_with("Plan: "))
+  expect words.count("Plan: ") == advice.size and advice.all(line => words.contains(">{line}<"))
 }
 
 test "a plan moves what's too early unless it's kept, and its list is read back" with scenarios {

@@ -18,6 +18,7 @@ pub table Color  | code: Str {
   early          | "#c62f3e"
   steep          | "#b85c00"
   wall           | "#8f1d6b"
+  plan           | "#0b7466"
 }
 
 pub data Font { size: Int = 13, color: Color = :ink, is_bold: Bool = false }
