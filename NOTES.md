@@ -54,6 +54,8 @@ None.
   The line is for the first of the three that applies. Gaps get none. Groups keep today's numbers.
 - A steep step gets as many additions as it has whole jumps. Their targets split it evenly, and are
   rounded to a hundredth toward the easier end.
+- The planned climb has only the ruler's exercises and additions. With more than 56, it goes on in
+  further strips of the same scale, so that each keeps its number.
 - A line of the course list is taken for an exercise's name. An untried one is in the saved plan, and
   nowhere else.
 - A `--keep` name is trimmed, and has to be an exercise that's shown. If it isn't, it's not quoted,

@@ -7,6 +7,7 @@ import ./gradebook { Doubts }
 import ./layout { row_height }
 import ./panels { Beyond, Panel }
 import ./plan { Plan }
+import ./planned_climb
 import ./report
 import ./ruler { Ruler, margin, page_width, small }
 import ./svg { Block, Font }
@@ -140,6 +141,7 @@ pub fn draw(all: [Panel], order: Course, doubts: Doubts, jump: Jump, plans: [Pla
     blocks.push(draw_panel(panel, jump))
     if plans.get(at) is some(planned) {
       for advice in report.advice(planned) { blocks.push(draw_advice(advice)) }
+      blocks.push(planned_climb.draw(planned))
     }
   }
 

@@ -336,3 +336,79 @@ test "advice is whole and within the page, however long its names and lists are"
 
   expect shown.replace(" ", "") == advice.join("").replace(" ", "")
 }
+
+// How the mark at `at` on the planned climb looks, with any number, and where its center is.
+fn read_mark(shapes: [Shape], at: Size) -> (Text, svg.Point) {
+  shape = shapes[at]
+  if shape.has_fill(:paper) and shape.attribute("stroke") == svg.Color.plan.code {
+    return ("hollow", (shape.x("cx"), shape.y("cy")))
+  }
+
+  number = shapes[at + 1].words() else panic("it's numbered")
+  if shape.has_fill(:plan) { return ("square {number}", (shape.x() + 10, shape.y() + 10)) }
+  ("dot {number}", (shape.x("cx"), shape.y("cy")))
+}
+
+// The look and the level of each mark that the plan calls for.
+fn expected_marks(planned: Plan) -> List<(Text, Logits)> {
+  var marks = List<(Text, Logits)>()
+  for stop in planned.stops {
+    if stop.remedy is some(:add_before(targets)) {
+      for target in targets { marks.push(("hollow", target)) }
+    }
+
+    measure = stop.exercise.measure() else continue
+    look = if planned.landings.has(stop.exercise.position) { "square" } else { "dot" }
+    marks.push(("{look} {stop.exercise.position}", measure.difficulty))
+  }
+
+  marks
+}
+
+test "the planned climb has each mark in order and at its level, if anything changes" (seed: u32) {
+  panel = random_panel(seed)
+  jump: Jump = each(0.2, 1)
+  planned = plan.of(panel, jump, Set())
+  shapes = planned_shapes(panel, jump, planned)
+  for color in [svg.Color.gap, :gap_ink, :early, :steep, :wall] {
+    expect shapes.all(shape => not shape.source.contains(color.code))
+  }
+
+  has_climb = report.advice(planned)
+    .any(line => line.starts_with("Plan: Move") or line.starts_with("Plan: Add"))
+  expect shapes.any(shape => shape.source.contains("planned climb")) == has_climb
+  expected: List<(Text, Logits)> = if has_climb { expected_marks(planned) } else { [] }
+
+  var count = 0, left = 0, right = 0, axis = List<(Logits, Int)>()
+  for at, shape in shapes {
+    if shape.source.contains("planned climb") {
+      left = margin
+      axis.clear()
+    }
+
+    if shape.attribute("stroke") == svg.Color.grid.code {
+      level = Logits.read(shapes[at + 1].words() else panic("it's labeled")) else panic("a number")
+      axis.push((level, shape.y("y1")))
+    }
+
+    if axis.is_empty()
+        or not (shape.source.starts_with("<circle") or shape.source.starts_with("<rect")) {
+      continue
+    }
+
+    (look, (x, y)) = read_mark(shapes, at)
+    expect look == expected[count].0
+    expect left + 20 <= x <= page_width - margin - 10
+
+    // Its height agrees with the labeled lines, to within a pixel.
+    ((low, low_y), (high, high_y)) = (axis[0], axis[axis.size - 1])
+    rise = (high_y - low_y) * (expected[count].1 - low).units / (high - low).units
+    expect (y - low_y - rise).abs() <= 1
+    count += 1
+    left = x
+    right = max(right, x)
+  }
+
+  expect count == expected.size
+  expect not has_climb or right > page_width - 2 * margin
+}

@@ -45,6 +45,10 @@ pub fn dot(center: Point, radius: Int, color: Color) -> Html {
   "<circle cx='{center.0}' cy='{center.1}' r='{radius}' fill='{color.code}'/>\n"
 }
 
+pub fn ring(center: Point, radius: Int, color: Color) -> Html {
+  "<circle cx='{center.0}' cy='{center.1}' r='{radius}' fill='{Color.paper.code}' stroke='{color.code}' stroke-width='2'/>\n"
+}
+
 pub fn polygon(corners: [Point], color: Color) -> Html {
   points = corners.map(((x, y)) => "{x},{y}").join(" ")
   "<polygon points='{points}' fill='{color.code}'/>\n"
