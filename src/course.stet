@@ -13,6 +13,14 @@ pub type Course {
 }
   // No two exercises share a place, so a finding can name one by its position.
   claim @positions.all_distinct(position => position)
+  // No name is listed twice.
+  claim @names.all_distinct(name => name)
+
+// Whether each of these exercises has its own name at its position.
+spec fn Course.lists(self, exercises: [Text]) -> Bool {
+  @positions.size == exercises.size
+    and every at, position in @positions { @names.get(position - 1) == exercises[at] }
+}
 
 // Only an exercise's name is quoted. Any other line could hold a learner's id, if it's the wrong
 // file.
@@ -23,7 +31,7 @@ const byte_order_mark = "\u{feff}"
 // Reads a teacher's list, which has a name on each line. It may name exercises that nobody tried.
 pub fn from_list(exercises: [Text], list: Str) -> Course {
   proved require exercises.all_distinct(name => name)
-  claim if succeeds { result.positions.size == exercises.size }
+  claim if succeeds { result.lists(exercises) }
 
   var listed = Map<Text, Size>()
   for at, line in list.trim_prefix(byte_order_mark).lines() {
@@ -103,7 +111,7 @@ fn Objections.add(edit self, majority: Int, is_disputed: Bool) {
 // least objections, so only a disputed majority is ever overruled. Ties go to the one that was
 // tried first.
 pub fn guess(book: Gradebook) -> Course {
-  claim result.positions.size == book.exercises.size
+  claim result.lists(book.exercises)
 
   in_order = book.attempts.sorted_by(attempt => attempt.when)
   followers = find_followers(in_order, book)
@@ -125,6 +133,12 @@ pub fn guess(book: Gradebook) -> Course {
     invariant positions.count(given => given > 0) == position - 1
     invariant every a, given in positions {
       given < position and every b in 0..a { given == 0 or given != positions[b] }
+    }
+
+    invariant names.size == position - 1 and names.all_distinct(name => name)
+    invariant every at, given in positions { given == 0 or names[given - 1] == book.exercises[at] }
+    invariant every exercise in waiting {
+      exercise >= positions.size or not names.has(book.exercises[exercise])
     }
 
     best = waiting.find_min_by(exercise => objections[exercise])

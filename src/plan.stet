@@ -10,6 +10,71 @@ pub data Landing { after: Size, difficulty: Logits }
 // The keys are the movers' positions today.
 pub type Landings = Map<Size, Landing>
 
+spec fn goes_later(landings: Landings) -> Bool {
+  every position, landing in landings { position < landing.after }
+}
+
+spec fn stays_on_ruler(exercise: Exercise, early: Map<Size, Confidence>, kept: Set<Text>) -> Bool {
+  exercise.place is :on_scale(_)
+    and (early.get(exercise.position) is none | some(:tentative) or kept.has(exercise.name))
+}
+
+spec fn ends_search(other: Exercise, difficulty: Logits, early: Map<Size, Confidence>) -> Bool {
+  other.place is :on_scale(measure)
+    and difficulty <= measure.difficulty
+    and early.get(other.position) is none
+}
+
+// Whether it's just after the last of `later` that stays on the ruler before the search ends.
+spec fn is_landing_in(
+  landing: Landing,
+  later: [Exercise],
+  early: Map<Size, Confidence>,
+  kept: Set<Text>,
+) -> Bool {
+  any anchor in 0..later.size {
+    later[anchor].position == landing.after
+      and stays_on_ruler(later[anchor], early, kept)
+      and (every at in 0..=anchor { not ends_search(later[at], landing.difficulty, early) })
+      and every next in anchor + 1..later.size {
+        if stays_on_ruler(later[next], early, kept) {
+          any at in 0..=next { ends_search(later[at], landing.difficulty, early) }
+        }
+      }
+  }
+}
+
+// Whether the exercise at `at` is among `landings` just if it moves, and goes to the right place.
+spec fn has_move_verdict(
+  landings: Landings,
+  panel: Panel,
+  at: Int,
+  early: Map<Size, Confidence>,
+  kept: Set<Text>,
+) -> Bool {
+  exercise = panel.exercises.get(at) else return false
+  :on_scale(measure) = exercise.place else return not landings.has(exercise.position)
+  landing = landings.get(exercise.position) else return stays_on_ruler(exercise, early, kept)
+  not stays_on_ruler(exercise, early, kept)
+    and landing.difficulty == measure.difficulty
+    and is_landing_in(landing, panel.exercises[at + 1..], early, kept)
+}
+
+// Whether it has just the movers among the first `count` exercises.
+spec fn are_landings(
+  landings: Landings,
+  panel: Panel,
+  count: Int,
+  early: Map<Size, Confidence>,
+  kept: Set<Text>,
+) -> Bool {
+  count <= panel.exercises.size
+    and (every position, _ in landings {
+      any at in 0..count { panel.exercises[at].position == position }
+    })
+    and every at in 0..count { has_move_verdict(landings, panel, at, early, kept) }
+}
+
 fn is_mover(exercise: Exercise, early: Map<Size, Confidence>, kept: Set<Text>) -> Bool {
   exercise.measure() is not none
     and early.get(exercise.position) == :sure
@@ -29,6 +94,8 @@ fn land(
   early: Map<Size, Confidence>,
   kept: Set<Text>,
 ) -> Landing {
+  claim result.difficulty == difficulty and is_landing_in(result, later, early, kept)
+
   end = later.find_where(other => reaches(other, difficulty, early)) else later.size
 
   // If only movers lay before the end, the exercise there would be too early as well.
@@ -39,8 +106,13 @@ fn land(
 }
 
 fn find_landings(panel: Panel, early: Map<Size, Confidence>, kept: Set<Text>) -> Landings {
+  claim are_landings(result, panel, panel.exercises.size, early, kept)
+  claim goes_later(result)
+
   var landings = Landings()
   for at, exercise in panel.exercises {
+    invariant are_landings(landings, panel, at, early, kept) and goes_later(landings)
+
     if exercise.measure() is some(measure) and is_mover(exercise, early, kept) {
       landings[exercise.position] = land(measure.difficulty, panel.exercises[at + 1..], early, kept)
     }
@@ -81,12 +153,25 @@ fn remedy_at(position: Size, found: Findings, jump: Jump) -> Remedy? {
 pub data Stop { exercise: Exercise, remedy: Remedy? }
 
 // The plan for one panel. `cliffs` has those that need a bridge.
-pub data Plan { landings: Landings, stops: List<Stop>, cliffs: List<Cliff> }
+pub type Plan {
+  pub readonly landings: Landings,
+  pub readonly stops: List<Stop>,
+  pub readonly cliffs: List<Cliff>,
+}
+  claim goes_later(@landings)
 
 pub fn Plan.moves(self, exercise: Exercise) -> Bool { @landings.has(exercise.position) }
 
 // `kept` names the exercises that have to stay.
 pub fn of(panel: Panel, jump: Jump, kept: Set<Text>) -> Plan {
+  claim are_landings(
+    result.landings,
+    panel,
+    panel.exercises.size,
+    findings.of(panel, jump).too_early,
+    kept,
+  )
+
   landings = find_landings(panel, findings.of(panel, jump).too_early, kept)
   order = panel.exercises.sorted_by(exercise => rank(exercise.position, landings))
   remaining = findings.of(panel.reordered(order), jump)
@@ -99,15 +184,47 @@ pub fn of(panel: Panel, jump: Jump, kept: Set<Text>) -> Plan {
   Plan { landings, stops, cliffs }
 }
 
+// Today's positions in the new order.
+fn planned_positions(count: Size, landings: Landings) -> List<Size> {
+  proved require goes_later(landings)
+  claim result.size == count and result.all_distinct(position => position)
+  claim every position in result { 1 <= position <= count }
+  claim every position in 1..=count { result.has(position) }
+
+  // Nothing gets ahead of one that stays.
+  claim every at, position in result {
+    landings.has(position) or every ahead in result[..at] { ahead < position }
+  }
+
+  List.filled_by(count, at => Size(at + 1)).sorted_by(position => rank(position, landings))
+}
+
 // The whole course in the new order.
 pub fn names(order: Course, plans: [Plan]) -> List<Text> {
+  // It has every name exactly once.
+  claim result.size == order.names.size and result.all_distinct(name => name)
+  claim every name in order.names { result.has(name) }
+
+  // Nothing gets ahead of a name that no plan moves.
+  claim every today, name in order.names {
+    if (every plan in plans { not plan.landings.has(today + 1) }) {
+      every at in 0..result.size {
+        if result[at] == name {
+          every ahead in result[..at] { order.names[..today].has(ahead) }
+        }
+      }
+    }
+  }
+
   var landings = Landings()
-  for plan in plans {
+  for at, plan in plans {
+    invariant goes_later(landings)
+    invariant every position, _ in landings {
+      any done in plans[..at] { done.landings.has(position) }
+    }
+
     for position, landing in plan.landings { landings[position] = landing }
   }
 
-  positions = List.filled_by(order.names.size, at => Size(at + 1))
-  positions
-    .sorted_by(position => rank(position, landings))
-    .map(position => order.names[position - 1])
+  planned_positions(order.names.size, landings).map(position => order.names[position - 1])
 }
