@@ -214,6 +214,13 @@ fn count_later_passes(exercises: [Exercise]) -> List<Exercise> {
 // The panel as it would be if its exercises came in this order, numbered from 1. The fit doesn't
 // depend on their order, so it isn't made again.
 pub fn Panel.reordered(self, order: [Exercise]) -> Panel {
+  claim result.exercises.size == order.size
+  claim every at, exercise in result.exercises {
+    exercise.position == at + 1
+      and exercise.place == order[at].place
+      and exercise.outcomes == order[at].outcomes
+  }
+
   renumbered = List.filled_by(order.size, at => Exercise { ..order[at], position: at + 1 })
   Panel { ..self, exercises: count_later_passes(renumbered) }
 }

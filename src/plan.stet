@@ -129,8 +129,29 @@ fn rank(position: Size, landings: Landings) -> (Size, Bool, Logits, Size) {
   }
 }
 
+// Whether there's one for each whole jump, and they split the rise evenly, rounded down.
+spec fn are_targets(levels: [Logits], low: Logits, high: Logits, jump: Jump) -> Bool {
+  rise = high.units - low.units
+  parts = levels.size + 1
+  levels.size * jump.units <= rise < parts * jump.units and every at, level in levels {
+    up = level.units - low.units
+    up * parts <= rise * (at + 1) < (up + 1) * parts
+  }
+}
+
 // The difficulties of the exercises to add on a steep step, which split it evenly.
 fn targets(low: Logits, high: Logits, jump: Jump) -> List<Logits> {
+  claim if low <= high { are_targets(result, low, high, jump) }
+
+  // None is outside the step, and with them no part of it rises by more than a jump.
+  claim if high - low >= jump {
+    last = result.size - 1
+    (every level in result { low <= level < high })
+      and result[0] - low <= jump
+      and high - result[last] <= jump
+      and every at in 0..last { result[at + 1] - result[at] <= jump }
+  }
+
   rise = (high - low).units
   count = rise / jump.units
   List.filled_by(count, at => low + Logits.units(rise * (at + 1) / (count + 1)))
@@ -139,7 +160,32 @@ fn targets(low: Logits, high: Logits, jump: Jump) -> List<Logits> {
 // What would be left to do about an exercise in the new order.
 pub type Remedy = review_wall | review_early | add_before(List<Logits>)
 
+spec fn is_surely_found(position: Int, found: Findings) -> Bool {
+  (found.walls.get(position) is some(wall) and wall.failures >= 10)
+    or found.too_early.get(position) is some(:sure)
+    or any step in found.steep_steps { step.to.position == position and step.confidence is :sure }
+}
+
+// Whether there's a remedy just if something is found there beyond chance, and it's the first that
+// applies.
+spec fn is_remedy_at(remedy: Remedy?, position: Int, found: Findings, jump: Jump) -> Bool {
+  chosen = remedy else return not is_surely_found(position, found)
+  is_surely_found(position, found) and match chosen {
+    :review_wall => found.walls.has(position)
+    :review_early => found.too_early.has(position) and not found.walls.has(position)
+    :add_before(levels) => not found.walls.has(position)
+      and not found.too_early.has(position)
+      and any step in found.steep_steps {
+        step.to.position == position and are_targets(levels, step.low, step.high, jump)
+      }
+  }
+}
+
 fn remedy_at(position: Size, found: Findings, jump: Jump) -> Remedy? {
+  proved require found.steep_steps.all_distinct(step => step.to.position)
+  proved require every step in found.steep_steps { step.low <= step.high }
+  claim is_remedy_at(result, position, found, jump)
+
   wall = found.walls.get(position)?.confidence()
   early = found.too_early.get(position)
   step = found.step_up_to(position)
@@ -151,6 +197,34 @@ fn remedy_at(position: Size, found: Findings, jump: Jump) -> Remedy? {
 
 // An exercise in the new order. It keeps today's position, which is the number that's shown.
 pub data Stop { exercise: Exercise, remedy: Remedy? }
+
+// Whether these are to be added on the way up from one exercise's difficulty to another's.
+spec fn lead_up(levels: [Logits], from: Exercise, to: Exercise, jump: Jump) -> Bool {
+  from.place is :on_scale(easier)
+    and to.place is :on_scale(harder)
+    and are_targets(levels, easier.difficulty, harder.difficulty, jump)
+}
+
+// `order` has the panel's exercises in the new order.
+fn find_stops(panel: Panel, order: [Exercise], jump: Jump) -> List<Stop> {
+  claim result.size == order.size
+  claim every at, stop in result {
+    stop.exercise == order[at]
+      and is_remedy_at(stop.remedy, at + 1, findings.of(panel.reordered(order), jump), jump)
+  }
+
+  claim every at, stop in result {
+    if stop.remedy is some(:add_before(levels)) {
+      any from in 0..at { lead_up(levels, order[from], order[at], jump) }
+    }
+  }
+
+  remaining = findings.of(panel.reordered(order), jump)
+  List.filled_by(order.size, at => Stop {
+    exercise: order[at],
+    remedy: remedy_at(at + 1, remaining, jump),
+  })
+}
 
 // The plan for one panel. `cliffs` has those that need a bridge.
 pub type Plan {
@@ -172,16 +246,28 @@ pub fn of(panel: Panel, jump: Jump, kept: Set<Text>) -> Plan {
     kept,
   )
 
+  // Each of the panel's exercises is a stop, with the remedy that the stops' order calls for.
+  claim is_permutation(result.stops.map(stop => stop.exercise), panel.exercises)
+  claim every at, stop in result.stops {
+    replanned = panel.reordered(result.stops.map(other => other.exercise))
+    is_remedy_at(stop.remedy, at + 1, findings.of(replanned, jump), jump)
+  }
+
+  // Targets only come from two difficulties on this ruler.
+  claim every at, stop in result.stops {
+    if stop.remedy is some(:add_before(levels)) {
+      any from in 0..at {
+        lead_up(levels, result.stops[from].exercise, stop.exercise, jump)
+      }
+    }
+  }
+
+  claim result.cliffs == panel.cliffs.filter(cliff => cliff.learners >= 10)
+
   landings = find_landings(panel, findings.of(panel, jump).too_early, kept)
   order = panel.exercises.sorted_by(exercise => rank(exercise.position, landings))
-  remaining = findings.of(panel.reordered(order), jump)
-  stops = List.filled_by(order.size, at => Stop {
-    exercise: order[at],
-    remedy: remedy_at(at + 1, remaining, jump),
-  })
-
   cliffs = panel.cliffs.filter(cliff => findings.when_one_way(cliff.learners) is :sure)
-  Plan { landings, stops, cliffs }
+  Plan { landings, stops: find_stops(panel, order, jump), cliffs }
 }
 
 // Today's positions in the new order.
