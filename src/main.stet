@@ -140,6 +140,9 @@ fn run(options: Options) {
       and doubts == read.doubts
   }
 
+  // A refusal saves nothing.
+  claim before io.save_or_print(_, _) { check_outputs returned _ and read_kept returned _ }
+
   attempts = io.reader_or_stdin(options.attempts.path()).read_all()
   check_outputs(options, attempts)
   book = read_gradebook(attempts)
