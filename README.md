@@ -7,6 +7,7 @@ other. It shows where the course jumps too steeply.
     stet build
     tmp/main examples/attempts.csv --out tmp/chart.svg
     tmp/main examples/attempts.csv --course examples/course.txt --jump 0.7 > tmp/chart.svg
+    tmp/main examples/attempts.csv --out tmp/chart.svg --plan tmp/plan.txt
 
 With `--out` it saves the chart and prints a report. Without it, it prints the SVG. The example's
 class is made up.
@@ -45,6 +46,7 @@ has an even chance of passing it. A *jump* is one logit, unless `--jump` says ot
   beyond the top of the scale counts as harder than them all, if someone who failed it passed a
   later one on that ruler.
 - **Steep step:** an exercise is a jump above the hardest so far, leaving out any that came too early.
+  Its name is tagged "steep", unless it's too early itself.
 - **Wall:** an exercise is beyond the top or "can't be placed", and isn't too early. And of those who
   tried it and passed the hardest so far on its ruler, at least three in four failed it.
 - **A question mark** means that there are too few attempts to rule out chance.
@@ -65,6 +67,31 @@ Margins are approximate, and don't allow for that.
 
 Ten million attempts at 100 exercises take 5 to 20 seconds and 3.3 GB. 3,000 exercises on one ruler
 take two minutes, and twice as many take eight times as long.
+
+## Planning a gentler course
+`--plan PATH` saves the whole course in a better order, as a list that `--course` reads. Advice
+follows each group's findings, in the report and the chart:
+
+    Plan: Move "Nested loops" to just after "Shopping list".
+    Plan: Add 1 exercise just before "Make a function", at about +0.42.
+    Plan: Review "Recursive snowflake", which would be a wall.
+
+An exercise moves if it has a difficulty and is too early beyond chance. It goes later, to where its
+ruler next gets as hard without being too early, or else to the ruler's end. All others keep their
+order. The rest of the advice is for what the new order would leave beyond chance: cliffs to bridge,
+walls and early exercises to review, and exercises to add on a steep step, one for each whole jump.
+
+Check each move before you make it:
+- **The plan knows no prerequisites.** If later lessons build on an exercise, `--keep NAME` makes it
+  stay. Give it once for each name.
+- **A run of easy revision makes what precedes it look early,** so the plan may move a lesson to after
+  its own revision. Keep that too.
+
+A ruler with a move or an addition gets a second climb, in the planned order. Exercises keep today's
+numbers, movers are squares, and additions are hollow. All else still describes today's course.
+
+`--plan` can't be an input or the same file as `--out`, and `--keep` has to name an exercise that's
+shown.
 
 ## What's proved, and what's tested
 Proved, for runs that get as far as a chart:
@@ -95,11 +122,23 @@ Proved, for runs that get as far as a chart:
 - **Chance.** A gap or a step "could be chance" just when its ends' margins meet. An early exercise
   could be, unless it's both a jump above and clear of the margins of most of the next five, or it's
   beyond the top and ten or more who failed it passed a later one. Counting those is only tested.
+- **Moves.** Given a ruler's findings and the names to keep, just the exercises that the rule describes
+  move, each to the place that it describes, which is later on the same ruler. That there is such a
+  place is checked on every run.
+- **The new order** has each of the course's names exactly once, and nothing gets ahead of a name that
+  doesn't move. That it puts each mover in its place, easiest first, is only tested, and so are writing
+  the list and reading it back.
+- **Advice.** Given the order planned for a group, each exercise that would be a wall, too early or
+  steep beyond chance gets the first advice that applies, and no other exercise gets any. Just the
+  cliffs beyond chance get a bridge. Targets split the rise between two difficulties on one ruler, and
+  leave no part of it higher than a jump. Only tested are that this order is the saved one, the recount
+  of who failed an exercise and passed a later one, and turning the plan into lines and marks.
 - **Rows.** The function that spreads the rows beside a ruler puts them a line apart, within the
   height that it's given. That names are drawn on those rows is only tested.
 
 It's also proved that the command hands the chart and the report the groups made from what it read,
-and those two counts. The proofs stop there. Tests read the SVG back, and check where names, bars and
+and those two counts, and that it saves nothing until its checks of `--out`, `--plan` and `--keep` have
+passed. What those checks refuse is only tested. The proofs stop there. Tests read the SVG back, and check where names, bars and
 highlights are drawn.
 
 Also only tested:
@@ -108,6 +147,7 @@ Also only tested:
 - That a row which doesn't count changes nothing but the cautions, wherever it is in the file.
 - Cliffs, and which ruler an exercise off the scale is shown with, against plain models.
 - That no learner's id is shown, by running the command on files that differ only in their ids. An id
-  that the file has in its exercise column is taken for an exercise's name.
+  that the file has in its exercise column is taken for an exercise's name, and so is one that's a
+  line of the course list, which `--plan` copies.
 - That valid input gives a chart. Indexes, whole-number arithmetic and that the fit settles are
   checked at run time.

@@ -52,6 +52,16 @@ expect_text out '1,000,000 first attempts'
 expect_text out 'Too early: "Task 30"'
 [ "$(grep -c '>too early<' large.svg)" = 1 ]
 
+# Its plan moves that one, and nothing is too early in the saved order.
+expect_exit 0 "$PROGRAM" large.csv --out large.svg --plan plan.txt
+expect_text out 'Plan: Move "Task 30" to just after "Task 8'
+[ "$(grep -c '^Plan: ' out)" = 1 ]
+[ "$(grep -c '^Task 30$' plan.txt)" = 1 ]
+[ "$(grep -v '^Task 30$' plan.txt)" = "$(seq -f 'Task %g' 100 | grep -v '^Task 30$')" ]
+expect_text large.svg 'The planned climb, continued'
+expect_exit 0 "$PROGRAM" large.csv --out large.svg --course plan.txt
+expect_text out 'No gaps, no steep steps, and nothing comes too early.'
+
 # The same school ends in a wall. Its export also has a retry of each first try at the wall, and
 # 1,000 learners with nothing but a retry.
 awk -F, 'NR == 1 { print $0 ",attempt"; next } { print $0 ",1" }
