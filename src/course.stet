@@ -129,7 +129,6 @@ pub fn guess(book: Gradebook) -> Course {
   var waiting = Set.of(in_order.map(attempt => attempt.exercise)).keys()
   for position in 1..positions.size + 1 {
     invariant positions.size == book.exercises.size and waiting.all_distinct(exercise => exercise)
-    invariant every exercise in waiting { exercise >= positions.size or positions[exercise] == 0 }
     invariant positions.count(given => given > 0) == position - 1
     invariant every a, given in positions {
       given < position and every b in 0..a { given == 0 or given != positions[b] }

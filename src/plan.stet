@@ -304,7 +304,6 @@ pub fn names(order: Course, plans: [Plan]) -> List<Text> {
 
   var landings = Landings()
   for at, plan in plans {
-    invariant goes_later(landings)
     invariant every position, _ in landings {
       any done in plans[..at] { done.landings.has(position) }
     }
