@@ -1,11 +1,14 @@
 # Notes
 
 ## Open questions
-None.
+- Should `--since` give a returning learner a fresh start at an exercise that they tried before WHEN?
+  The ticket goes by "what's left", but SPEC.md counts only first attempts, and a second try would make
+  the exercise look easier. So for now it doesn't (rule 1), and no caution counts such retries.
 
 ## Rules that always hold
 1. Only a learner's first attempt at an exercise counts, and never a row that's numbered as a retry.
    A later retry of a counted attempt changes nothing but the caution about row order.
+   `--since` never makes a retry count: the first attempt is the first in the whole file.
 2. An exercise that everyone passed, or everyone failed, is shown beyond the scale with no number.
 3. Groups with no exercise linking them are never on the same ruler.
 4. A late exercise doesn't look easy just because only strong learners reached it.
@@ -17,15 +20,20 @@ None.
    too early beyond chance and isn't kept moves, and only later among those that stay.
 9. No advice compares numbers across rulers, or gives a difficulty to an exercise that has none.
 10. Every steep step, wall, cliff and early exercise that would remain beyond chance gets advice.
+11. No attempt made before `--since` counts. If no row is before it, it changes nothing in the chart,
+    the report or the plan.
 
 ## Other rules
 - Names are trimmed, and then have to match exactly: "loops" and "Loops" are two exercises.
-- A bad row stops the command, with its line number, even if it would have been left out as a retry.
+- A bad row stops the command, with its line number, even if it would have been left out as a retry
+  or by `--since`. So do times and attempt numbers that disagree.
 - A learner's id or an exercise's name can't have a line break, since stray quotes would otherwise
   turn whole rows into a name.
 - A line that's repeated in a course list is only quoted if it's a tried exercise's name.
-- Times are compared to the microsecond.
+- Times are compared to the microsecond. `--since` is trimmed and read just as a time in the file is.
 - A time with no zone is UTC. One file can't mix dates and numbers as its times.
+- A retry at or after `--since` is only in the caution about retries if its first attempt is nowhere
+  in the file, which is what that caution says.
 - Where learners' paths don't settle the guessed order, the exercise that was tried first comes first.
   A majority is only overruled if majorities form a circle.
 - A course list has to name each tried exercise once. Untried ones keep their numbers, but aren't shown.
@@ -41,8 +49,8 @@ None.
   Walls follow their own group's other findings, in the course's order.
 - Whenever a learner lacks a first attempt at an exercise that's shown, even in another group, the
   report and the chart caution that later exercises may look too hard.
-- The cautions come in this order: separate groups, a guessed order, retries left out, results
-  settled by row order, and who goes on. Each is whole on a line of its own.
+- The cautions come in this order: separate groups, a guessed order, rows before `--since`, retries
+  left out, results settled by row order, and who goes on. Each is whole on a line of its own.
 - A long name is cut short beside the ruler, and is whole in its tooltip.
 - The name at the top of a steep step is tagged "steep" or "steep?", unless it's too early.
 - A mover looks for the first later exercise on its ruler that's at least as hard and isn't too early
