@@ -13,6 +13,8 @@ pub fn Attempt.is_numbered_retry(self) -> Bool { @number() >= 2 }
 
 pub fn Attempt.line(self) -> Int { @when.2 }
 
+pub fn Attempt.is_before(self, since: Int?) -> Bool { since is some(start) and @when.0 < start }
+
 // A learner and an exercise.
 pub type Pair = (Size, Size)
 
@@ -149,18 +151,23 @@ pub spec fn lacks_first(attempt: Attempt, all: [Attempt]) -> Bool {
   }
 }
 
-// Counts the attempts whose first attempt isn't among them.
-pub fn count_lacking_first(earliest: [Attempt], all: [Attempt]) -> Size {
+// Whether that learner has an attempt at that exercise before `since`.
+pub spec fn was_tried_before(attempt: Attempt, all: [Attempt], since: Int?) -> Bool {
+  any other in all { is_same_pair(attempt, other) and other.is_before(since) }
+}
+
+// Counts the attempts from `since` on whose first attempt is nowhere in `all`.
+pub fn count_lacking_first(earliest: [Attempt], all: [Attempt], since: Int?) -> Size {
   proved require every kept in earliest { all.has(kept) }
   proved require every attempt in all { is_covered(attempt, earliest) }
   proved require every kept in earliest {
     every other in all { not is_numbered_after(kept, other) }
   }
 
-  claim result == all.count(attempt => lacks_first(attempt, all))
+  claim result == all.count(attempt => not attempt.is_before(since) and lacks_first(attempt, all))
 
   lacking = Set.of(earliest.filter(kept => kept.is_numbered_retry()).map(kept => kept.pair()))
-  all.count(attempt => lacking.has(attempt.pair()))
+  all.count(attempt => not attempt.is_before(since) and lacking.has(attempt.pair()))
 }
 
 test "a retry doesn't count, even if it's listed first" {

@@ -4,9 +4,11 @@ import time
 import unicode
 import ./attempts { Attempt }
 
-// What the file left unclear about which attempts were first.
+// What was left out of the file's rows, and what they left unclear about which attempts were first.
 pub data Doubts {
-  // The rows whose learner has nothing but numbered retries at that exercise.
+  // The rows before `--since`, whatever their numbers.
+  earlier_rows: Size = 0,
+  // The other rows whose learner has nothing but numbered retries at that exercise.
   retries_left_out: Size = 0,
   // The counted attempts that have a row with the opposite result, and the same time and number.
   settled_by_order: Size = 0,
@@ -30,8 +32,14 @@ pub type Gradebook {
   // No two exercises have the same name.
   claim @exercises.all_distinct(name => name)
 
-// Keeps the first attempts among `all`. Fails if times and numbers disagree about which they are.
-pub fn Gradebook.new(take exercises: List<Text>, learner_count: Size, all: [Attempt]) -> Gradebook {
+// Keeps the first attempts among `all`, but for those before `since`. Fails if times and numbers
+// disagree about which are first.
+pub fn Gradebook.new(
+  take exercises: List<Text>,
+  learner_count: Size,
+  all: [Attempt],
+  since: Int? = none,
+) -> Gradebook {
   proved require exercises.all_distinct(name => name)
   proved require every attempt in all {
     attempt.learner < learner_count and attempt.exercise < exercises.size
@@ -49,25 +57,33 @@ pub fn Gradebook.new(take exercises: List<Text>, learner_count: Size, all: [Atte
 
   claim if succeeds {
     every attempt in all {
-      attempts.is_covered(attempt, result.attempts) or attempts.lacks_first(attempt, all)
+      attempts.is_covered(attempt, result.attempts)
+        or attempts.lacks_first(attempt, all)
+        or attempts.was_tried_before(attempt, all, since)
     }
   }
 
   claim if succeeds {
-    result.doubts.retries_left_out == all.count(attempt => attempts.lacks_first(attempt, all))
+    result.doubts.earlier_rows == all.count(attempt => attempt.is_before(since))
+      and result.doubts.retries_left_out
+        == all.count(attempt => not attempt.is_before(since) and attempts.lacks_first(attempt, all))
       and result.doubts.settled_by_order
         == result.attempts.count(kept => attempts.is_disputed(kept, all))
   }
 
+  // The rows before `since` take part in this, or their retries would pass for first attempts.
   var firsts = attempts.firsts(all)
   if attempts.find_numbered_retry(firsts.attempts, all) is some(retry) {
     fail Invalid { line: retry.line(), mistake: :early_retry }
   }
 
-  retries_left_out = attempts.count_lacking_first(firsts.attempts, all)
-  firsts.attempts.retain(attempt => not attempt.is_numbered_retry())
+  earlier_rows = all.count(attempt => attempt.is_before(since))
+  retries_left_out = attempts.count_lacking_first(firsts.attempts, all, since)
+  firsts.attempts.retain(
+    attempt => not attempt.is_numbered_retry() and not attempt.is_before(since)
+  )
   settled_by_order = firsts.attempts.count(attempt => firsts.disputed.has(attempt.pair()))
-  doubts = Doubts { retries_left_out, settled_by_order }
+  doubts = Doubts { earlier_rows, retries_left_out, settled_by_order }
   Gradebook { exercises, learner_count, attempts: firsts.attempts, doubts }
 }
 
@@ -171,6 +187,13 @@ pub table Mistake | message: Str {
 
 pub data Invalid { line: Int, mistake: Mistake }
 
+pub table SinceMistake | message: Str {
+  no_times             | "--since needs a column named time or timestamp"
+  needs_number         | "--since is a date, but the file's times are numbers"
+  needs_date           | "--since is a number, but the file's times are dates"
+  nothing_left         | "there are no first attempts at or after --since"
+}
+
 table parse_result(word: Str) -> Bool? {
   "1" or "true" or "yes" or "pass" or "passed" => true
   "0" or "false" or "no" or "fail" or "failed" => false
@@ -187,16 +210,28 @@ fn parse_moment(text: Str) -> Moment? {
   none
 }
 
+// A whole number, or else a date as its microseconds since 1970.
+pub data Time { value: Int, is_number: Bool }
+
+fn parse_time(text: Str) -> Time? {
+  if text.to_int() is some(value) { return Time { value, is_number: true } }
+  Time { value: (try parse_moment(text)).micros(), is_number: false }
+}
+
 // Reads the times of one file, which have to be all dates or all numbers.
 type Times { are_numbers: Bool? = none }
 
 fn Times.read(edit self, cell: Str) -> Int {
-  number = cell.to_int()
-  value = number else parse_moment(cell).map(moment => moment.micros()) else fail Mistake.bad_time
-  is_number = number is not none
+  Time { value, is_number } = parse_time(cell) else fail Mistake.bad_time
   if @are_numbers is some(earlier) and earlier != is_number { fail Mistake.mixed_times }
   @are_numbers = is_number
   value
+}
+
+fn Times.check_comparable(self, since: Time) {
+  are_numbers = @are_numbers else fail SinceMistake.no_times
+  if are_numbers and not since.is_number { fail SinceMistake.needs_number }
+  if since.is_number and not are_numbers { fail SinceMistake.needs_date }
 }
 
 // Numbers names from 0, in the order in which they're first seen.
@@ -246,7 +281,7 @@ fn Parser.read_row(edit self, row: csv.Reader) -> Attempt {
 }
 
 // Its learners and exercises are those of every row, even if none of their rows counts.
-fn parse(text: Str) -> Gradebook {
+fn parse(text: Str, since: Time?) -> Gradebook {
   // What counts was read from a row, and no row has an earlier attempt by that learner at that
   // exercise. Splitting the text into rows, and reading their cells, are only tested.
   claim if succeeds {
@@ -260,6 +295,9 @@ fn parse(text: Str) -> Gradebook {
       attempts.is_covered(attempt, result.attempts)
         or every Parser.read_row returned other {
           not attempts.is_same_pair(attempt, other) or other.is_numbered_retry()
+        }
+        or any Parser.read_row returned other {
+          attempts.is_same_pair(attempt, other) and other.is_before(since?.value)
         }
     }
   }
@@ -299,15 +337,20 @@ fn parse(text: Str) -> Gradebook {
   }
 
   if all.is_empty() { fail Invalid { line: 1, mistake: :no_attempts } }
-  book = Gradebook(parser.exercises.numbers.keys(), parser.learners.numbers.size, all)
-  if book.attempts.is_empty() { fail Invalid { line: 1, mistake: :only_retries } }
+  if since is some(start) { parser.times.check_comparable(start) }
+  book = Gradebook(parser.exercises.numbers.keys(), parser.learners.numbers.size, all, since?.value)
+  if book.attempts.is_empty() {
+    if since is not none { fail SinceMistake.nothing_left }
+    fail Invalid { line: 1, mistake: :only_retries }
+  }
+
   book
 }
 
-pub fn read(text: Str) -> Gradebook {
+pub fn read(text: Str, since: Time? = none) -> Gradebook {
   claim if succeeds {
     last parse returned parsed and result.is_renumbering_of(parsed)
   }
 
-  parse(text).renumbered()
+  parse(text, since).renumbered()
 }

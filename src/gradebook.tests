@@ -186,3 +186,74 @@ test "rows that don't count leave no trace, wherever they are in the file" (seed
 
   expect view_of(header + lines.join("")) == view_of(plain)
 }
+
+fn read_since(when: Str, rows: Str) -> Gradebook {
+  since = parse_time(when) else panic("it's a time")
+  read("learner,exercise,passed,time,attempt\n{rows}", since)
+}
+
+test "an attempt just at the start counts, and one just before it leaves no trace" {
+  (before, start) = each(("9", "10"), ("-1", "0"), ("2027-01-03 23:59:59.999999", "2027-01-04"))
+  book = read_since(start, "a,Retired,0,{before},1\nb,x,1,{start},1\n")
+  expect book.exercises == ["x"] and book.learner_count == 1
+  expect book.doubts == Doubts { earlier_rows: 1 }
+}
+
+test "a retry doesn't count when its first attempt is before the start, however it's numbered" {
+  book = read_since("10", "a,x,1,11,{each(1, 2)}\na,x,0,9,1\na,y,1,12,1\n")
+  expect book.exercises == ["y"]
+  expect book.doubts == Doubts { earlier_rows: 1 }
+}
+
+test "rows before the start add to no other doubt" {
+  book = read_since("10", "a,x,1,9,1\na,x,0,9,1\nb,x,0,9,2\nb,x,1,10,3\nc,x,1,10,1\n")
+  expect book.doubts == Doubts { earlier_rows: 3, retries_left_out: 1 }
+}
+
+test "rows before the start are refused like any others" {
+  good = "a,x,1,10,1\n"
+  expect read_since("10", good + "b,y,maybe,1,1\n") fails Invalid { line: 3, mistake: :bad_result }
+  expect read_since("10", good + "b,y,1,1,2\nb,y,1,2,1\n") fails Invalid {
+    line: 3,
+    mistake: :early_retry,
+  }
+}
+
+test "from any start, what counts and what's in doubt match a plain model" (seed: u32) {
+  var rng = random.new(seed)
+  (start, days_per_number) = (each(0..=6), each(2, 6))
+  rows = random_rows(seed).map(row => {
+    day = rng.below(6)
+    TimedRow { row: Row { ..row, learner: row.learner % 3 }, day, number: day / days_per_number }
+  })
+
+  var text = "", lines = List<Int>(), doubts = Doubts {}
+  for at, TimedRow { row, day, number } in rows {
+    text += "{row.learner},Task {row.exercise},{row.passed},{day},{number}\n"
+    var is_first = true, has_first = false, is_disputed = false
+    for other_at, other in rows {
+      if other.row.learner != row.learner or other.row.exercise != row.exercise { continue }
+      if (other.day, other_at) < (day, at) { is_first = false }
+      if other.number < 2 { has_first = true }
+      if other.day == day and other.row.passed != row.passed { is_disputed = true }
+    }
+
+    if day < start {
+      doubts.earlier_rows += 1
+    } else if not has_first {
+      doubts.retries_left_out += 1
+    } else if is_first {
+      lines.push(at + 2)
+      if is_disputed { doubts.settled_by_order += 1 }
+    }
+  }
+
+  if lines.is_empty() {
+    expect read_since("{start}", text) fails SinceMistake.nothing_left
+    return
+  }
+
+  book = read_since("{start}", text)
+  expect book.attempts.map(attempt => attempt.line()) == lines
+  expect book.doubts == doubts
+}

@@ -40,6 +40,7 @@ fn read_gradebook(bytes: [u8]) -> gradebook.Gradebook {
   gradebook.read(text) catch e {
     message: Text = match e {
       gradebook.Invalid(invalid) => "line {invalid.line}: {invalid.mistake.message}"
+      gradebook.SinceMistake(mistake) => mistake.message
       csv.ParseError(error) => "line {error.line}: {error.kind.message()}"
     }
 
