@@ -277,15 +277,16 @@ test "the cautions are in order, each whole on a line of its own, within the pag
   book = grid("10.. 01.. ..10 ..01")
   order = course.guess(book)
   all = panels.of(book, order)
-  doubts = Doubts { retries_left_out: 10_000_000, settled_by_order: 5_000_000 }
+  doubts = Doubts { earlier_rows: 1204, retries_left_out: 10_000_000, settled_by_order: 5_000_000 }
   cautions: List<Text> = [
     "Too little links these 2 groups to share a ruler. Don't compare numbers between them.",
     "The course's order was guessed from the learners' paths. To set it, use --course.",
+    "Rows left out as earlier than --since: 1,204.",
     "Retries left out, since their first attempts aren't in the file: 10,000,000.",
     "Results settled by row order alone: 5,000,000. If the file isn't oldest first, add exact times or attempt numbers.",
     "If first attempts decide who goes on, by a pass mark or by quitting, later exercises look too hard.",
   ]
-  expect report.text(all, order, doubts, 1).lines()[1..6].join("|") == cautions.join("|")
+  expect report.text(all, order, doubts, 1).lines()[1..7].join("|") == cautions.join("|")
   expect words_in(draw(all, order, doubts, 1)).contains("|{cautions.join("|")}|")
   for caution in cautions {
     expect layout.text_width(caution, small.size) <= F64(page_width - 2 * margin)

@@ -211,11 +211,24 @@ fn parse_moment(text: Str) -> Moment? {
 }
 
 // A whole number, or else a date as its microseconds since 1970.
-pub data Time { value: Int, is_number: Bool }
+pub type Time { pub readonly value: Int, is_number: Bool }
 
 fn parse_time(text: Str) -> Time? {
   if text.to_int() is some(value) { return Time { value, is_number: true } }
   Time { value: (try parse_moment(text)).micros(), is_number: false }
+}
+
+pub Time is Shown {
+  fn text(self) -> Text {
+    if @is_number { return "{@value}" }
+    moment = Moment.checked_from_micros(@value) else panic("it was read from a date")
+    "{moment}"
+  }
+}
+
+pub Time is FromText {
+  misfit = "should be like 2027-01-07 or 2027-01-07T09:30:00, or a whole number"
+  fn read(text: Str) -> Time? { parse_time(unicode.trim(text)) }
 }
 
 // Reads the times of one file, which have to be all dates or all numbers.

@@ -257,3 +257,9 @@ test "from any start, what counts and what's in doubt match a plain model" (seed
   expect book.attempts.map(attempt => attempt.line()) == lines
   expect book.doubts == doubts
 }
+
+test "a time is read back from what it prints" {
+  given = Time.read(each("-5", "2027-01-04", "2027-01-04 10:00:00.000001+01:00"))
+    else panic("it's a time")
+  expect Time.read("{given}") == given
+}

@@ -19,6 +19,7 @@ data Options {
   attempts: cli.FileOrDash,  // a CSV file with the columns learner, exercise and passed
   out: cli.File?,            // save the SVG here, and print a report in its place
   course: cli.File?,         // the exercises in order, with a name on each line
+  since: gradebook.Time?,    // leave out attempts made before this date or number
   jump: findings.Jump = 1,   // highlight differences of at least this many logits
   plan: cli.File?,           // save a gentler order here, and say what's left to do
   keep: List<Text>,          // an exercise that the plan mustn't move
@@ -27,6 +28,7 @@ data Options {
 Options is cli.Cli {
   attempts as "ATTEMPTS",
   out as "-o --out",
+  since as "--since WHEN",
   jump as "--jump LOGITS",
   plan as "--plan PATH",
   keep as "--keep NAME"
@@ -35,9 +37,9 @@ Options is cli.Cli {
 // A mistake in what the command was given, as a message for the user.
 type BadInput { message: Text }
 
-fn read_gradebook(bytes: [u8]) -> gradebook.Gradebook {
+fn read_gradebook(bytes: [u8], since: gradebook.Time?) -> gradebook.Gradebook {
   text = bytes.utf8() else fail BadInput { message: "the attempts aren't UTF-8 text" }
-  gradebook.read(text) catch e {
+  gradebook.read(text, since) catch e {
     message: Text = match e {
       gradebook.Invalid(invalid) => "line {invalid.line}: {invalid.mistake.message}"
       gradebook.SinceMistake(mistake) => mistake.message
@@ -146,7 +148,7 @@ fn run(options: Options) {
 
   attempts = io.reader_or_stdin(options.attempts.path()).read_all()
   check_outputs(options, attempts)
-  book = read_gradebook(attempts)
+  book = read_gradebook(attempts, options.since)
   order = if options.course is some(file) { read_course(file, book) } else { course.guess(book) }
   kept = read_kept(options.keep, book)
   all = panels.of(book, order)

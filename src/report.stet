@@ -49,6 +49,10 @@ pub fn cautions(all: [Panel], order: Course, doubts: Doubts) -> List<Text> {
     lines.push("The course's order was guessed from the learners' paths. To set it, use --course.")
   }
 
+  if doubts.earlier_rows > 0 {
+    lines.push("Rows left out as earlier than --since: {doubts.earlier_rows.with_commas()}.")
+  }
+
   if doubts.retries_left_out > 0 {
     count = doubts.retries_left_out.with_commas()
     lines.push("Retries left out, since their first attempts aren't in the file: {count}.")
