@@ -71,6 +71,15 @@ pub fn Gradebook.new(
         == result.attempts.count(kept => attempts.is_disputed(kept, all))
   }
 
+  // Only a row that's strictly before `since` can make it leave anything out.
+  claim if succeeds and every attempt in all {
+    if since is some(start) { attempt.when.0 >= start }
+  } {
+    result.doubts.earlier_rows == 0 and every attempt in all {
+      attempts.is_covered(attempt, result.attempts) or attempts.lacks_first(attempt, all)
+    }
+  }
+
   // The rows before `since` take part in this, or their retries would pass for first attempts.
   var firsts = attempts.firsts(all)
   if attempts.find_numbered_retry(firsts.attempts, all) is some(retry) {
@@ -315,6 +324,15 @@ fn parse(text: Str, since: Time?) -> Gradebook {
     }
   }
 
+  // Leaving out an earlier row never lets its retry count.
+  claim if succeeds {
+    every kept in result.attempts {
+      every Parser.read_row returned other {
+        not attempts.is_same_pair(kept, other) or kept.when <= other.when
+      }
+    }
+  }
+
   claim if succeeds { result.attempts.size > 0 }
 
   // Whatever the times say, a row that's numbered as a retry of another row never counts.
@@ -363,6 +381,11 @@ fn parse(text: Str, since: Time?) -> Gradebook {
 pub fn read(text: Str, since: Time? = none) -> Gradebook {
   claim if succeeds {
     last parse returned parsed and result.is_renumbering_of(parsed)
+  }
+
+  // No attempt made before `since` counts.
+  claim if succeeds and since is some(start) {
+    every kept in result.attempts { kept.when.0 >= start.value }
   }
 
   parse(text, since).renumbered()

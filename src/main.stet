@@ -143,8 +143,12 @@ fn run(options: Options) {
       and doubts == read.doubts
   }
 
+  claim before gradebook.read(_, since) { since == options.since }
+
   // A refusal saves nothing.
-  claim before io.save_or_print(_, _) { check_outputs returned _ and read_kept returned _ }
+  claim before io.save_or_print(_, _) {
+    check_outputs returned _ and gradebook.read returned _ and read_kept returned _
+  }
 
   attempts = io.reader_or_stdin(options.attempts.path()).read_all()
   check_outputs(options, attempts)
