@@ -37,6 +37,18 @@ exercise with nothing left is treated as absent, and a file with nothing left is
 guessed: of two exercises, the earlier is the one that most of those who tried both took first. So
 give it if your rows are out of order, and have no times or only the day.
 
+## Charting only this term
+`--since WHEN` leaves out the attempts made before WHEN, and a caution counts those rows. The chart,
+the report, a guessed order and a plan go by what's left, so `--course` needn't list a retired exercise.
+
+Write WHEN as the file's times are: `2027-01-04`, which is midnight UTC, `2027-01-04T09:00:00+01:00`,
+or a whole number. An attempt exactly at WHEN stays. It's refused if the file has no times, or the
+other kind, or if nothing is left to count.
+
+**A retry still doesn't count.** If a learner first tried an exercise before WHEN, none of their
+attempts at it counts, even if they're numbered afresh. The later ones are in no caution. If a reworked
+exercise is really a new one, give it a new name.
+
 ## Reading the chart
 The unit is the logit, and 0 is the ruler's average exercise. A learner who is level with an exercise
 has an even chance of passing it. A *jump* is one logit, unless `--jump` says otherwise.
@@ -97,11 +109,15 @@ shown.
 Proved, for runs that get as far as a chart:
 - **First attempts.** A row numbered 2 or more never counts. Of the rows that were parsed, exactly one
   counts for each learner and exercise that has any other kind, and it's the earliest, and none has a
-  lower attempt number. A learner or an exercise with no counted row is dropped. A row that can't be
-  parsed stops the command. Splitting the file into rows, and reading their cells and times, are only
+  lower attempt number. The one exception is that none counts if the earliest is before `--since`. A
+  learner or an exercise with no counted row is dropped. A row that can't be parsed stops the command.
+  Splitting the file into rows, and reading their cells and times, are only tested.
+- **This term.** No attempt before `--since` counts, and no retry counts in its place. If no row is
+  before it, no first attempt is lost. Only tested are that the output is then just the same, reading
+  WHEN, and refusing one that doesn't suit the file.
+- **Cautions.** Given the parsed rows, the counts of rows before `--since`, of retries left out and of
+  results settled by row order are exact. That the cautions are shown when they should be is only
   tested.
-- **Cautions.** Given the parsed rows, the counts of retries left out and of results settled by row
-  order are exact. That the cautions are shown when they should be is only tested.
 - **Every exercise, once.** Each counted exercise is in exactly one group, with its own name and
   position, and its counts are of all its first attempts and no others. No two share a position.
   That the positions follow `--course`, or the learners' paths, is only tested.
@@ -137,14 +153,15 @@ Proved, for runs that get as far as a chart:
   height that it's given. That names are drawn on those rows is only tested.
 
 It's also proved that the command hands the chart and the report the groups made from what it read,
-and those two counts, and that it saves nothing until its checks of `--out`, `--plan` and `--keep` have
-passed. What those checks refuse is only tested. The proofs stop there. Tests read the SVG back, and check where names, bars and
-highlights are drawn.
+and those three counts, and that it saves nothing until its checks of `--out`, `--plan`, `--since` and
+`--keep` have passed. What those checks refuse is only tested. The proofs stop there. Tests read the SVG
+back, and check where names, bars and highlights are drawn.
 
 Also only tested:
 - The difficulties, margins and skills, against exact small cases, a list of every way to get each
   score, and simulated courses with known difficulties.
-- That a row which doesn't count changes nothing but the cautions, wherever it is in the file.
+- That a row which doesn't count changes nothing but the cautions, wherever it is in the file, except
+  that one before `--since` rules out its retries.
 - Cliffs, and which ruler an exercise off the scale is shown with, against plain models.
 - That no learner's id is shown, by running the command on files that differ only in their ids. An id
   that the file has in its exercise column is taken for an exercise's name, and so is one that's a

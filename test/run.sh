@@ -74,6 +74,15 @@ expect_text out 'row order alone: 10,000.'
 expect_text out 'Wall: "Boss" was failed by'
 [ "$(grep -c '>wall<' wall.svg)" = 1 ]
 
+# The same school over two terms. Half its learners passed "Retired" last term, and retry it in this.
+awk -F, 'NR == 1 { print $0 ",time"; next } { print $0 "," ($1 <= 5000 ? "2026-09-07" : "2027-01-04") }
+  $2 == "Task 100" && $1 <= 5000 { print $1 ",Retired,1,2026-09-08"; print $1 ",Retired,0,2027-01-05" }
+  ' large.csv > terms.csv
+expect_exit 0 "$PROGRAM" terms.csv --out terms.svg --course plan.txt --since 2027-01-04
+expect_text out '5,000 learners, 100 exercises, 500,000 first attempts'
+expect_text out 'Rows left out as earlier than --since: 505,000.'
+expect_text terms.svg 'Rows left out as earlier than --since: 505,000.'
+
 expect_exit 2 "$PROGRAM" missing
 expect_text err 'no such file or folder'
 
