@@ -106,65 +106,65 @@ numbers, movers are squares, and additions are hollow. All else still describes 
 shown.
 
 ## What's proved, and what's tested
-Proved, for runs that get as far as a chart:
-- **First attempts.** A row numbered 2 or more never counts. Of the rows that were parsed, exactly one
-  counts for each learner and exercise that has any other kind, and it's the earliest, and none has a
-  lower attempt number. The one exception is that none counts if the earliest is before `--since`. A
-  learner or an exercise with no counted row is dropped. A row that can't be parsed stops the command.
-  Splitting the file into rows, and reading their cells and times, are only tested.
+The proofs cover what's worked out between reading the files and showing the results, in runs that get
+as far as a chart. Reading, the fit's numbers and showing are only tested, as the last list says.
+
+Proved of the attempts:
+- **First attempts.** Each learner's earliest row at an exercise counts, unless it's numbered 2 or more
+  or is before `--since`. No other row counts, and nor does one whose attempt number is higher than
+  another of theirs at that exercise. A row that's found to be bad stops the command.
 - **This term.** No attempt before `--since` counts, and no retry counts in its place. If no row is
-  before it, no first attempt is lost. Only tested are that the output is then just the same, reading
-  WHEN, and refusing one that doesn't suit the file.
-- **Cautions.** Given the parsed rows, the counts of rows before `--since`, of retries left out and of
-  results settled by row order are exact. That the cautions are shown when they should be is only
-  tested.
-- **Every exercise, once.** Each counted exercise is in exactly one group, with its own name and
-  position, and its counts are of all its first attempts and no others. No two share a position.
-  That the positions follow `--course`, or the learners' paths, is only tested.
-- **Beyond the scale.** If those attempts are all passes, it has no difficulty and is beyond the
-  bottom, and if they're all fails, beyond the top. Which others are too hard or too easy to place is
+  before it, no first attempt is lost. That the output is then just the same is only tested.
+- **Cautions.** Three counts are exact: rows before `--since`, other rows that are retries with no first
+  attempt in the file, and results settled by row order. That every row reaches the count, just once, is
   only tested.
-- **Separate rulers.** Exercises that no chain of attempts links are never in one group, and nor is a
-  learner with such an exercise. Turning a group's learners into its histogram is only tested, and so
-  is that a link which runs only one way leaves two rulers apart.
+
+Proved of the rulers:
+- **Every exercise, once.** Each exercise with an attempt that counts is in exactly one group, with its
+  own name and its own position in the course. Its totals are of just its attempts that count.
+- **Beyond the scale.** An exercise that everyone passed is beyond the bottom, and one that everyone
+  failed is beyond the top. Neither has a difficulty.
+- **Separate rulers.** No group has two exercises, or a learner and an exercise, that no chain of
+  attempts links. That a link which runs only one way leaves two rulers apart is only tested.
 - **Shared rulers.** Exercises have difficulties on the same ruler if learners link them in a circle,
-  each failing one and passing the next. This relies on one fact about the graph library's answer,
-  which is checked on every run.
-- **Findings.** Given a ruler's difficulties, margins and counts of learners, the gaps, steep steps
-  and early exercises that are found are exactly those that the rules above describe, each once.
-- **Walls.** Given where each exercise is placed, the walls that are found are exactly those that the
-  rule describes, with the right counts of first attempts, and none has a difficulty. One could be
-  chance just when fewer than ten of those learners failed it.
-- **Chance.** A gap or a step "could be chance" just when its ends' margins meet. An early exercise
-  could be, unless it's both a jump above and clear of the margins of most of the next five, or it's
-  beyond the top and ten or more who failed it passed a later one. Counting those is only tested.
-- **Moves.** Given a ruler's findings and the names to keep, just the exercises that the rule describes
-  move, each to the place that it describes, which is later on the same ruler. That there is such a
-  place is checked on every run.
-- **The new order** has each of the course's names exactly once, and nothing gets ahead of a name that
-  doesn't move. That it puts each mover in its place, easiest first, is only tested, and so are writing
-  the list and reading it back.
-- **Advice.** Given the order planned for a group, each exercise that would be a wall, too early or
-  steep beyond chance gets the first advice that applies, and no other exercise gets any. Just the
-  cliffs beyond chance get a bridge. Targets split the rise between two difficulties on one ruler, and
-  leave no part of it higher than a jump. Only tested are that this order is the saved one, the recount
-  of who failed an exercise and passed a later one, and turning the plan into lines and marks.
-- **Rows.** The function that spreads the rows beside a ruler puts them a line apart, within the
-  height that it's given. That names are drawn on those rows is only tested.
+  each failing one and passing the next. This relies on one fact about a library's answer, which is
+  checked on every run.
+- **Findings.** The gaps, steep steps, early exercises and walls that are found in a group are exactly
+  those that the rules above describe, each once. A wall has the right counts, and no difficulty. An
+  exercise is only judged in the group that it's shown with, so a wall for another group can be missed.
+- **Chance.** A gap or a step "could be chance" just when its ends' margins meet, and a wall just when
+  it counts fewer than ten fails. An early exercise could be, unless it's both a jump above and clear of
+  the margins of most of the next five, or it's beyond the top and ten or more who failed it passed a
+  later one. These are rules of thumb: exercises that few learners tried widen every margin on their
+  ruler, so even a step that thousands have shown can be called chance, and get no advice.
+- **Room for names.** The places worked out for the names beside a ruler are at least a line apart.
 
-It's also proved that the command hands the chart and the report the groups made from what it read,
-and those three counts, and that it saves nothing until its checks of `--out`, `--plan`, `--since` and
-`--keep` have passed. What those checks refuse is only tested. The proofs stop there. Tests read the SVG
-back, and check where names, bars and highlights are drawn.
+Proved of the plan:
+- **Moves.** Just the exercises that the rule describes are chosen to move. Each is given the place that
+  it describes, later on the same ruler. That there is such a place is checked on every run.
+- **The new order** has each of the course's names exactly once, and nothing overtakes a name that isn't
+  chosen to move. That the chosen ones do end up in their places, easiest first, is only tested.
+- **Advice.** Each exercise that would be a wall, too early or steep beyond chance gets the first advice
+  that applies, and no other gets any. Just the cliffs beyond chance get a bridge. The exercises to add
+  split a step on one ruler into parts of at most a jump, though a part of exactly a jump is still steep.
+  That the advice goes by the same order as the saved plan is only tested.
 
-Also only tested:
-- The difficulties, margins and skills, against exact small cases, a list of every way to get each
-  score, and simulated courses with known difficulties.
-- That a row which doesn't count changes nothing but the cautions, wherever it is in the file, except
-  that one before `--since` rules out its retries.
-- Cliffs, and which ruler an exercise off the scale is shown with, against plain models.
-- That no learner's id is shown, by running the command on files that differ only in their ids. An id
-  that the file has in its exercise column is taken for an exercise's name, and so is one that's a
-  line of the course list, which `--plan` copies.
-- That valid input gives a chart. Indexes, whole-number arithmetic and that the fit settles are
-  checked at run time.
+It's also proved that the chart and the report are given the groups and the three counts that came from
+the file, and that nothing is saved until the checks of `--out`, `--plan`, `--since` and `--keep` pass.
+
+Only tested:
+- **Reading:** the file's rows, cells and times, which rows are bad, WHEN, what those four checks refuse,
+  and that the findings and the plan go by the `--jump` and `--keep` that you gave.
+- **Rows that don't count** change nothing but the cautions, except that one before `--since` rules out
+  its retries. A learner or an exercise that has only such rows is absent.
+- **The course's order** follows `--course`, or else the learners' paths.
+- **The fit:** the difficulties, margins and skills that the findings and the plan go by. The tests use
+  exact small cases, and simulated courses with known difficulties.
+- **What's off the scale:** which exercises are too hard or too easy to place, which group they're shown
+  with, how many who failed one passed a later one, and finding cliffs.
+- **Showing:** which cautions appear, all wording, the histogram, and writing the plan so that `--course`
+  reads it back. Tests read the SVG, and check where names, bars and highlights are drawn.
+- **No learner's id is shown.** But an id that's in the exercise column is taken for an exercise's name,
+  and so is one that's a line of the course list, which `--plan` copies.
+- **Valid input gives a chart.** Indexes, whole-number arithmetic and that the fit settles are checked
+  on every run.
