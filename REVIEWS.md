@@ -71,3 +71,83 @@ The first two may matter more than the bugs.
   that a finding's line runs off the page if a name has a word of 200 letters.
 - 2,000 separate classes, a chain of 301 exercises, and rulers that one learner holds together. Every
   fit settled in seconds.
+
+## 2027-01-08, a second review, at 93502ef
+The code is the same, so all of the above stands. This one looked at what that one took as given or
+didn't try: the guessed order, groups, cliffs, places off the scale, the histogram and CSV dialects.
+
+### Bugs, worst first
+
+**1. The guessed order is backward if a later exercise numbers its attempts from 0.**
+
+    awk 'BEGIN { print "learner,exercise,passed,attempt"
+      for (i = 1; i <= 500; i++) { print i ",Print," (i > 50) ",1"; print i ",Loops," (i <= 50) ",0" }
+    }' > a.csv
+    tmp/main a.csv --out chart.svg --plan plan.txt
+
+- Right: Print and then Loops, which is a steep step. That's the answer when every row is numbered 1.
+  README.md says that 0 and 1 can both number a first attempt, and that the earlier exercise is the one
+  that most took first. The file is oldest first, and all 500 took Print first.
+- Seen: exit 0, with Loops as number 1. There's no steep step, but a false `Too early: "Loops"`, beyond
+  chance, and advice to move it to where it already is. It's the same with times that give only the day.
+
+**2. A valid file is refused for what's in an ignored column, if that's code with semicolons.**
+
+    awk 'BEGIN { print "learner,exercise,passed,code"
+      for (i = 0; i < 500; i++) code = code "move(10);\n"
+      for (i = 0; i < 2000; i++) print i ",Print," i % 2 ",\"" code "\""
+    }' > b.csv
+    tmp/main b.csv --out chart.svg
+
+- Right: a chart of 2,000 first attempts, as there is once the semicolons are taken out. The cells are
+  properly quoted, and README.md says that other columns are ignored.
+- Seen: exit 1, with "line 1: the header needs the columns learner, exercise and passed", which it has.
+- It takes long programs or a short file. 2,000 rows are read with 300 lines each, and refused with 400.
+  Ten rows are refused with 25 lines each, and two rows with five.
+
+### For the owner to decide
+These follow the written rules, or look deliberate, but could hurt a teacher. The first two are likelier
+than the bugs in a real course. Below, "100 A+ B-" means that 100 learners passed A and failed B.
+
+The first two start from 100 A+ B- Boss-, 100 A- B+ Boss- and 100 A+ B+ Boss-, so that Boss was failed
+by 200 of 200 who passed B.
+
+1. **An optional exercise that three learners tried hides that wall.** Add 2 A+ Bonus- and 1 A- Bonus+,
+   with the course A, B, Bonus, Boss. Bonus is now the hardest so far, at +0.46 ±1.64, and the one who
+   passed it hasn't tried Boss. So Boss, at 0 of 300, gets "No gaps, no steep steps, and nothing comes
+   too early" and "Plan: No changes."
+2. **One more fail at that wall takes its advice away.** Add 1 A+ C- and 1 A- C+, with the course A, B,
+   Boss, C. Boss is still a wall, and the plan reviews it. Let that last learner fail Boss too. Now Boss,
+   at 0 of 301, is only too early, which "could be chance", and it's "Plan: No changes."
+3. **A jump up from what everyone passed gets the all-clear.** Take 300 Hello+ A- B-, 5 Hello+ A+ B- and
+   5 Hello+ A- B+. The same learners go from 310 passes to 5, with no finding and no advice.
+4. **A class with no ruler is told "Plan: No changes."** Take 300 A+ B+ Boss- and 30 A+ B-. It does say
+   that there's no ruler, but Boss isn't a wall, and the plan reads as if the course were fine.
+5. **The plan bridges a cliff that the course goes down.** Take 20 each of A+ B- C+ D+, A- B+ C+ D+,
+   A- B- C+ D- and A- B- C- D+. The hard pair comes first. The only advice is "Bridge the cliff from
+   group 2", and nothing says that the two pairs are the wrong way round.
+6. **A ruler's histogram can leave out most of those who tried it.** Take 20 each of A+ B- C- D-,
+   A- B+ C- D-, A+ B+ C+ D- and A+ B+ C- D+, and 100 A+ B+ C- D-. 140 failed all that they tried on the
+   second ruler, but nobody is shown below it, since each learner is counted in just one group. NOTES.md
+   says that such learners "are counted beyond it", with no exception, so one of the two should change.
+7. **Row order can decide whether there's a wall,** even with `--course` and no retries. One class is
+   20 A1+ A2- Boss- and 20 A1- A2+ Boss-, and another is 40 B1+ B2- Boss- and 30 B1- B2+, so they tie for
+   Boss. If the first class's rows come first, it's a wall. Otherwise both get the all-clear.
+8. **Two stray quotes in an ignored column swallow the rows between them.** With a `code` column, the
+   rows `1,A,1,"hi`, `1,B,0,x` and `2,A,0,say hi"` are one attempt, with no caution. That's valid CSV.
+9. **`--plan x.svg > x.svg` loses the chart,** with exit 0. With `--out`, it's refused.
+
+### What else was tried
+- 6,000 small, sparse schools against a separate model, of which 566 had several rulers and 453 a cliff.
+  They agreed on who shares a ruler, each place off the scale and its group, the cliffs' counts and the
+  total of learners. So did the bars, compared wherever no skill was at a bin's edge. With no attempt
+  numbers, the guessed order only overruled majorities that were in a circle.
+- 12,000 lopsided schools, with 1 to 3,000 learners on each path, a plan, and jumps down to 0.01. Every
+  fit settled, nothing panicked, and every SVG was well formed.
+- About 40 odd files, 18 times and six course lists: other separators, byte-order marks, line endings,
+  encodings, and repeated, blank or missing cells and columns. Also 3,000 files with a column of code,
+  which were read whole or met bug 2. An empty `,,` row, a tab-separated file with a quote in a name,
+  and a time that ends in " UTC" are each refused, with their line numbers.
+- Courses of 500 to 1,500 exercises, where each of up to 50,000 learners tried 3 to 60. None took over 4 s.
+- Two charts in a browser, with a cliff, a plan, and long and right-to-left names. Names that share their
+  first 35 letters look the same beside the ruler, but for their numbers.
