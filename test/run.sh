@@ -25,6 +25,12 @@ expect_text out '4 first attempts'
 expect_exit 1 "$PROGRAM" - --out in.csv < in.csv
 expect_text in.csv 'a,Print,1'
 
+printf 'Print\nLoops\n\n' > course.txt
+cat in.csv | expect_exit 1 "$PROGRAM" /dev/stdin --out in.csv
+expect_text err '--out is one of the inputs'
+cat course.txt | expect_exit 1 "$PROGRAM" in.csv --course /dev/stdin --out new.svg --plan course.txt
+expect_text err '--plan is one of the inputs'
+
 # A link can't make the chart replace the plan, even if it leads to a file that isn't there yet.
 ln -s new.svg link
 expect_exit 1 "$PROGRAM" in.csv --out new.svg --plan link
