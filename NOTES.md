@@ -22,6 +22,7 @@
 10. Every steep step, wall, cliff and early exercise that would remain beyond chance gets advice.
 11. No attempt made before `--since` counts. If no row is before it, it changes nothing in the chart,
     the report or the plan.
+12. No input file is replaced, nor any file that holds just what was piped in.
 
 ## Other rules
 - Names are trimmed, and then have to match exactly: "loops" and "Loops" are two exercises.
@@ -68,8 +69,9 @@
   nowhere else.
 - A `--keep` name is trimmed, and has to be an exercise that's shown. If it isn't, it's not quoted,
   since it could be a learner's id.
-- `--out` and `--plan` refuse to replace a file that's named as an input, or that holds just what came
-  by standard input. They can't be the same file, even a new one. A refusal saves nothing.
+- An input counts as piped if it's `-`, or if its name doesn't lead to an ordinary file that's still
+  there. A mere copy of an ordinary input may be replaced, even after `/dev/stdin < FILE`.
+- `--out` and `--plan` can't be the same file, even a new one. A refusal saves nothing.
 - The plan is saved before the chart, so if it can't be written, there's no chart or report.
 - The exit code is 1 for input that can't be used, and 2 for a wrong option or a file that can't be
   read or written, which includes a course list that isn't UTF-8, and `--keep` without `--plan`.

@@ -10,7 +10,8 @@ other. It shows where the course jumps too steeply.
     tmp/main examples/attempts.csv --out tmp/chart.svg --plan tmp/plan.txt
 
 With `--out` it saves the chart and prints a report. Without it, it prints the SVG. The example's
-class is made up.
+class is made up. Neither `--out` nor `--plan` will replace an input, or a file that holds just what
+was piped in, whatever name the pipe goes by.
 
 ## Input
 A CSV file, or `-` for standard input:
@@ -102,8 +103,7 @@ Check each move before you make it:
 A ruler with a move or an addition gets a second climb, in the planned order. Exercises keep today's
 numbers, movers are squares, and additions are hollow. All else still describes today's course.
 
-`--plan` can't be an input or the same file as `--out`, and `--keep` has to name an exercise that's
-shown.
+`--plan` can't be the same file as `--out`, and `--keep` has to name an exercise that's shown.
 
 ## What's proved, and what's tested
 The proofs cover what's worked out between reading the files and showing the results, in runs that get

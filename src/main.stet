@@ -50,8 +50,9 @@ fn read_gradebook(bytes: [u8], since: gradebook.Time?) -> gradebook.Gradebook {
   }
 }
 
-fn read_course(file: cli.File, book: gradebook.Gradebook) -> course.Course {
+fn read_course(file: cli.File, book: gradebook.Gradebook, options: Options) -> course.Course {
   list = io.read_text(file.path())
+  check_outputs(options, file.path(), list)
   course.from_list(book.exercises, list) catch e {
     message: Text = match e {
       :repeated(name) => "the course lists {report.quoted(name)} twice"
@@ -68,11 +69,23 @@ fn is_file_of(path: Path, bytes: [u8]) -> Bool {
   stat.kind is :file and stat.size == bytes.size and io.read(path) == bytes
 }
 
-fn would_overwrite_input(output: cli.File?, options: Options, attempts: [u8]) -> Bool {
+// Whether it's anything but an ordinary file. A shell may pass a removed file in place of a pipe.
+fn is_piped(source: Path?) -> Bool {
+  path = source else return true
+  found = file_details.metadata(path, follow: true) else return true
+  found.kind is not :file or found.links == 0
+}
+
+fn would_overwrite_input(
+  output: cli.File?,
+  options: Options,
+  source: Path?,
+  contents: [u8],
+) -> Bool {
   out = output else return false
 
   // A pipe doesn't say which file it came from, so that's known by its contents.
-  if options.attempts.path() is none and is_file_of(out.path(), attempts) { return true }
+  if is_piped(source) and is_file_of(out.path(), contents) { return true }
   inputs = [options.attempts.path(), options.course?.path()]
   inputs.any(input => input is some(path) and io.is_same_file(path, out.path()))
 }
@@ -88,12 +101,13 @@ fn is_same_output(first: Path, second: Path) -> Bool {
   io.is_within(a, b) and io.is_within(b, a)
 }
 
-fn check_outputs(options: Options, attempts: [u8]) {
-  if would_overwrite_input(options.out, options, attempts) {
+// Call this with each input, once its contents have been read.
+fn check_outputs(options: Options, source: Path?, contents: [u8]) {
+  if would_overwrite_input(options.out, options, source, contents) {
     fail BadInput { message: "--out is one of the inputs" }
   }
 
-  if would_overwrite_input(options.plan, options, attempts) {
+  if would_overwrite_input(options.plan, options, source, contents) {
     fail BadInput { message: "--plan is one of the inputs" }
   }
 
@@ -145,15 +159,27 @@ fn run(options: Options) {
 
   claim before gradebook.read(_, since) { since == options.since }
 
+  // Neither input is used until the outputs have been checked against it.
+  claim before read_gradebook(bytes, _) { check_outputs(contents: bytes) returned _ }
+  claim before course.from_list(_, list) { check_outputs(contents: list.bytes) returned _ }
+
   // A refusal saves nothing.
   claim before io.save_or_print(_, _) {
-    check_outputs returned _ and gradebook.read returned _ and read_kept returned _
+    check_outputs returned _
+      and check_outputs never failed
+      and gradebook.read returned _
+      and read_kept returned _
   }
 
   attempts = io.reader_or_stdin(options.attempts.path()).read_all()
-  check_outputs(options, attempts)
+  check_outputs(options, options.attempts.path(), attempts)
   book = read_gradebook(attempts, options.since)
-  order = if options.course is some(file) { read_course(file, book) } else { course.guess(book) }
+  order = if options.course is some(file) {
+    read_course(file, book, options)
+  } else {
+    course.guess(book)
+  }
+
   kept = read_kept(options.keep, book)
   all = panels.of(book, order)
   var plans = List<plan.Plan>()
