@@ -158,6 +158,16 @@ test "stray quotes can't make other rows part of a name" with scenarios {
   })
 }
 
+test "the header of a second export is refused, and nothing is saved" with scenarios {
+  with_tool(() => {
+    first = "learner,exercise,passed\nk1,Print,1\nk1,Loops,0\n"
+    write_file("in.csv", "{first}\u{feff}Exercise,Learner,Passed\nPrint,kid42,0\nLoops,kid42,1\n")
+    expect run_command("in.csv --out chart.svg --plan plan.txt")
+      == refusal(1, "line 4: this is a second header, and a file can only have one")
+    expect read_file("chart.svg") is none and read_file("plan.txt") is none
+  })
+}
+
 // The same file, but for the letter that each learner's id starts with.
 fn damaged_csv(seed: u32, letter: Str) -> Text {
   var rng = random.new(seed), text = csv_of(random_rows(seed)).replace("kid-", letter)
