@@ -151,6 +151,51 @@ test "wherever a pair of quotes goes, and however rows end, no id gets into a na
   expect book.exercises == ["Task"]
 }
 
+// A header and a few rows, in any of the ways that an export may be written.
+fn random_export(edit rng: random.Rng, separator: Str, width: Size) -> Text {
+  var others: List<(Text, Text)> = [("time", "5"), ("attempt", "1"), ("note", "x"), ("", "")]
+  rng.shuffle(edit others)
+  var columns: List<(Text, Text)> = [("learner", "kid"), ("exercise", "Task"), ("passed", "1")]
+  columns.extend(others[..width - 3])
+  rng.shuffle(edit columns)
+  quote = if rng.chance(0.2) { "\"" } else { "" }
+  headings = columns.map(((name, _)) => {
+    padding = ["", " ", "\u{a0}"][rng.below(3)]
+    "{quote}{padding}{if rng.chance(0.3) { name.upper_ascii() } else { name }}{padding}{quote}"
+  })
+
+  mark = if rng.chance(0.5) { "\u{feff}" } else { "" }
+  ending = if rng.chance(0.5) { "\r\n" } else { "\n" }
+  row = columns.map(((_, value)) => value).join(separator) + ending
+  "{mark}{headings.join(separator)}{ending}{row.repeat(1 + rng.below(4))}"
+}
+
+test "exports that are each accepted are refused at the second's header when joined" (seed: u32) {
+  var rng = random.new(seed)
+  separators = [",", ";", "\t", "|"]
+  (separator, width) = (separators[rng.below(4)], 3 + rng.below(3))
+  first = random_export(edit rng, separator, width)
+  second = random_export(edit rng, each(separator, separators[rng.below(4)]), each(width, 4))
+  expect read(first).exercises == ["Task"] and read(second).exercises == ["Task"]
+  _ = read(first + second) catch e {
+    line: Int = match e {
+      Invalid(invalid) => invalid.line
+      csv.ParseError(error) => error.line
+      SinceMistake(_) => panic("no time was given")
+    }
+
+    expect line == first.count("\n") + 1
+    return
+  }
+
+  panic("the second header was accepted")
+}
+
+test "a row with only some of a header's words is an attempt" {
+  row = each("learner,exercise,1", "learner,x,passed", "a,exercise,passed")
+  expect results("learner,exercise,passed\n{row}\n") == [true]
+}
+
 // All that the later steps can see of a gradebook. Lines only matter by their order.
 fn view_of(text: Str) -> (List<Text>, Size, List<Attempt>) {
   book = read(text)
