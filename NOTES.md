@@ -23,11 +23,15 @@
 11. No attempt made before `--since` counts. If no row is before it, it changes nothing in the chart,
     the report or the plan.
 12. No input file is replaced, nor any file that holds just what was piped in.
+13. A header never counts as an attempt.
 
 ## Other rules
 - Names are trimmed, and then have to match exactly: "loops" and "Loops" are two exercises.
 - A bad row stops the command, with its line number, even if it would have been left out as a retry
   or by `--since`. So do times and attempt numbers that disagree.
+- A later row is a header if it has the cells learner, exercise and passed, whatever its others are. If
+  it can't be split as the first header is, the refusal says that instead, with the same line number.
+- A file's separator is the comma, semicolon, tab or bar that makes its first row a header.
 - A learner's id or an exercise's name can't have a line break, since stray quotes would otherwise
   turn whole rows into a name.
 - A line that's repeated in a course list is only quoted if it's a tried exercise's name.

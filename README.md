@@ -22,6 +22,8 @@ A CSV file, or `-` for standard input:
     2,Move the cat,0
     2,Nested loops,1
 
+If you join two exports, give them the same columns and remove the second header, or it's refused.
+
 Only a learner's first attempt at an exercise counts. That goes by a `time` or `timestamp` column if
 there is one, then by an `attempt` column, and then by the order of the rows. Other columns, such
 as `date`, are ignored. The time is *when* it was tried, and not how long it took. A file is refused

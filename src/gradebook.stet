@@ -184,6 +184,7 @@ pub table Mistake | message: Str {
   two_times       | "of time and timestamp, keep just the column that says when it was tried"
   no_attempts     | "there are no attempts below the header"
   only_retries    | "there are no first attempts, since every row is numbered 2 or more"
+  second_header   | "this is a second header, and a file can only have one"
   blank_learner   | "the learner is blank"
   blank_exercise  | "the exercise is blank"
   broken_name     | "a name runs over several lines, so check its quotes"
@@ -273,6 +274,29 @@ fn cell(row: csv.Reader, column: Str) -> Str? { unicode.trim(try row.get(column)
 
 fn has_line_break(name: Str) -> Bool { name.has('\n') or name.has('\r') }
 
+const needed_columns: List<Text> = ["learner", "exercise", "passed"]
+
+// An export that was joined to another may still begin with its byte-order mark.
+fn is_header(row: [Text]) -> Bool {
+  needed_columns.all(
+    column => row.any(
+      name => unicode.trim(name.trim_prefix("\u{feff}")).equals_no_case_ascii(column)
+    )
+  )
+}
+
+fn starts_with_header(text: Str, separator: csv.Separator) -> Bool {
+  var rows = csv.reader(text, separator)
+  (rows.next() catch csv.ParseError(_) { false }) and is_header(rows.row)
+}
+
+// A guess goes by the later rows too, and those may be another export's.
+fn find_separator(text: Str) -> csv.Separator {
+  guess = csv.guess_separator(text)
+  [guess, ',', ';', '\t', '|'].first_where(separator => starts_with_header(text, separator))
+    else guess
+}
+
 type Parser {
   learners: Numbering = Numbering {},
   exercises: Numbering = Numbering {},
@@ -280,6 +304,7 @@ type Parser {
 }
 
 fn Parser.read_row(edit self, row: csv.Reader) -> Attempt {
+  if is_header(row.row) { fail Mistake.second_header }
   learner = cell(row, "learner") else panic("the header was checked")
   exercise = cell(row, "exercise") else panic("the header was checked")
   outcome = cell(row, "passed") else panic("the header was checked")
@@ -345,9 +370,9 @@ fn parse(text: Str, since: Time?) -> Gradebook {
   // A bad row is never skipped.
   claim if succeeds { Parser.read_row never failed }
 
-  var rows = csv.named_reader(text, csv.guess_separator(text))
+  var rows = csv.named_reader(text, find_separator(text))
   rows.rename_columns(name => unicode.trim(name).lower_ascii())
-  if not ["learner", "exercise", "passed"].all(column => rows.names.has(column)) {
+  if not needed_columns.all(column => rows.names.has(column)) {
     fail Invalid { line: 1, mistake: :missing_column }
   }
 

@@ -10,6 +10,11 @@ test "columns are found by name, as a spreadsheet writes them" {
   expect book.attempts.map(attempt => attempt.passed) == [true, false]
 }
 
+test "the separator is the header's, even if a cell has many lines with another" {
+  code = "move(10);\n".repeat(30)
+  expect results("learner,exercise,passed,code\na,x,1,\"{code}\"\n") == [true]
+}
+
 test "with no times, the first row is the first attempt" {
   expect results("learner,exercise,passed\na,x,0\nb,x,1\na,x,1\nb,x,0\n") == [false, true]
 }
