@@ -819,6 +819,39 @@ test "a --since at the first row's time gets no caution, however it's written" w
   })
 }
 
+test "a time with a zone needs no seconds, in --since or in the file" with scenarios {
+  with_tool(() => {
+    write_file(
+      "in.csv",
+      """
+        learner,exercise,passed,time
+        k9,Print,0,2027-01-04T08:59+01:00
+        k1,Print,1,2027-01-04T08:00Z
+        k1,Loops,1,2027-01-04 04:00-05:00
+        k1,Loops,0,2027-01-04 09:30+01:00
+        k2,Print,1,2027-01-04T08:05
+        k2,Loops,0,2027-01-04T08:25:00Z
+        k3,Print,0,2027-01-04T03:10-05:00
+        k3,Loops,1,2027-01-05
+        """,
+    )
+    write_file("course.txt", "Print\nLoops\n")
+    check_run(
+      "in.csv --course course.txt --out chart.svg --since 2027-01-04T09:00+01:00",
+      """
+        3 learners, 2 exercises, 6 first attempts
+        Rows left out as earlier than --since: 1.
+
+        #  Exercise   Difficulty  Passed
+        1  Print     -0.35 ±1.22  2 of 3
+        2  Loops     +0.35 ±1.22  1 of 3
+
+        No gaps, no steep steps, and nothing comes too early.
+        """,
+    )
+  })
+}
+
 test "a run with --since that's refused saves nothing" with scenarios {
   nothing_left = refusal(1, "there are no first attempts at or after --since")
   unreadable = refusal(
