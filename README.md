@@ -45,8 +45,8 @@ give it if your rows are out of order, and have no times or only the day.
 the report, a guessed order and a plan go by what's left, so `--course` needn't list a retired exercise.
 
 Write WHEN as the file's times are: `2027-01-04`, which is midnight UTC, `2027-01-04T09:00:00+01:00`,
-or a whole number. An attempt exactly at WHEN stays. It's refused if the file has no times, or the
-other kind, or if nothing is left to count.
+or a whole number. Seconds may be left out, but a zone needs a time of day. An attempt exactly at WHEN
+stays. It's refused if the file has no times, or the other kind, or if nothing is left to count.
 
 **A retry still doesn't count.** If a learner first tried an exercise before WHEN, none of their
 attempts at it counts, even if they're numbered afresh. The later ones are in no caution. If a reworked

@@ -217,7 +217,10 @@ fn parse_moment(text: Str) -> Moment? {
     if time.parse(stamp + ending) is some(moment) { return moment }
   }
 
-  none
+  // A zone may come straight after the minutes.
+  zone_at = "2027-01-04T09:00".size
+  if (try stamp.get(zone_at)) is not 'Z' | 'z' | '+' | '-' { return none }
+  time.parse("{stamp[..zone_at]}:00{stamp[zone_at..]}")
 }
 
 // A whole number, or else a date as its microseconds since 1970.
