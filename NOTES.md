@@ -1,9 +1,7 @@
 # Notes
 
 ## Open questions
-- Should `--since` give a returning learner a fresh start at an exercise that they tried before WHEN?
-  The ticket goes by "what's left", but SPEC.md counts only first attempts, and a second try would make
-  the exercise look easier. So for now it doesn't (rule 1), and no caution counts such retries.
+None.
 
 ## Rules that always hold
 1. Only a learner's first attempt at an exercise counts, and never a row that's numbered as a retry.
