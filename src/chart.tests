@@ -338,6 +338,14 @@ test "advice is whole and within the page, however long its names and lists are"
   expect shown.replace(" ", "") == advice.join("").replace(" ", "")
 }
 
+test "a finding breaks a name that's too long for a line" {
+  name = "NestedLoops_".repeat(19)
+  rows = "a,{name},0\na,If,1\nb,{name},0\nb,If,1\nc,{name},0\nc,If,1\nd,{name},1\nd,If,0\n"
+  words = words_in(chart_of(gradebook.read("learner,exercise,passed\n{rows}")))
+  expect not words.contains(name)
+  expect words.replace("|", "").count(name) == 2
+}
+
 // How the mark at `at` on the planned climb looks, with any number, and where its center is.
 fn read_mark(shapes: [Shape], at: Size) -> (Text, svg.Point) {
   shape = shapes[at]
