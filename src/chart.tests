@@ -346,6 +346,40 @@ test "a finding breaks a name that's too long for a line" {
   expect words.replace("|", "").count(name) == 2
 }
 
+test "all text is within the page, and each finding is whole, whatever the names are" (seed: u32) {
+  stem = ["W", "il", "循环", "long words ", "x"][seed % 5].repeat(1 + seed / 5 % 250)
+  drawn = random_panel(seed)
+  renamed = drawn.exercises.map(
+    shown => panels.Exercise(
+      shown.number,
+      "{stem}{shown.number}",
+      shown.position,
+      shown.outcomes.value,
+      shown.measure(),
+      shown.beyond() else :unknown,
+      shown.passed_later,
+    )
+  )
+  panel = Panel(renamed, drawn.learners)
+  var shown = ""
+  for shape in shapes_of(panel, 1, [plan.of(panel, 1, Set())]) {
+    words = (shape.words() else continue).replace("&quot;", "\"").replace("&#39;", "'")
+    width = layout.text_width(words, shape.x("font-size"))
+    left = F64(shape.x()) - match shape.attribute("text-anchor") {
+      some("end") => width
+      some("middle") => width / 2.0
+      else => 0.0
+    }
+
+    expect 0.0 <= left and left + width <= F64(page_width)
+    shown += words.replace(" ", "")
+  }
+
+  for remark in report.remarks(panel, findings.of(panel, 1)) {
+    expect shown.contains(remark.text.replace(" ", ""))
+  }
+}
+
 // How the mark at `at` on the planned climb looks, with any number, and where its center is.
 fn read_mark(shapes: [Shape], at: Size) -> (Text, svg.Point) {
   shape = shapes[at]
