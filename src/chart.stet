@@ -1,6 +1,5 @@
 // Draws the page: a heading, and then each group's ruler with what lies beyond it.
 import markup
-import unicode/wrapping
 import ./course { Course }
 import ./findings { Findings, Jump }
 import ./gradebook { Doubts }
@@ -66,11 +65,7 @@ table color_of(kind: report.Kind) -> svg.Color {
 fn draw_remark(remark: report.Remark) -> Block {
   font = Font {}
   left = margin + 80
-  lines = wrapping.at_spaces(
-    remark.text,
-    F64(page_width - margin - left),
-    line => layout.text_width(line, font.size),
-  )
+  lines = layout.wrapped(remark.text, font.size, page_width - margin - left)
   var shapes: List<Html> = [
     svg.text(margin, 14, remark.kind.title, Font { color: color_of(remark.kind), is_bold: true }),
   ]
