@@ -696,6 +696,34 @@ test "what could be chance gets no advice" with scenarios {
   })
 }
 
+fn check_plan(names: [Str], rows: Str, expected: Str) {
+  with_tool(() => {
+    write_file("in.csv", csv_of_grid(names, rows))
+    write_file("course.txt", names.join("\n"))
+    check_run("in.csv --course course.txt --out chart.svg --plan plan.txt", expected)
+  })
+}
+
+test "one learner who passes something later doesn't take away a wall" with scenarios {
+  check_plan(
+    ["Print", "Loops", "Boss", "Lists"],
+    "100. ".repeat(8) + "010. ".repeat(4) + "110. ".repeat(6) + "1..0 0.01",
+    """
+      20 learners, 4 exercises, 59 first attempts
+      If first attempts decide who goes on, by a pass mark or by quitting, later exercises look too hard.
+
+      #  Exercise       Difficulty    Passed
+      1  Print         -0.23 ±1.03  15 of 20
+      2  Loops         +0.46 ±1.25  10 of 18
+      3  Boss      everyone failed   0 of 19
+      4  Lists         -0.23 ±1.93    1 of 2
+
+      Wall: "Boss" was failed by 10 of 10 who passed "Loops".
+      Plan: Review "Boss", which would be a wall.
+      """,
+  )
+}
+
 test "--since leaves out earlier rows by their moments, so a retired exercise needn't be listed"
     with scenarios {
   with_tool(() => {
