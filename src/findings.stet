@@ -339,18 +339,25 @@ spec fn tries_after(exercise: Exercise, other: Exercise) -> [Outcome] {
   }))
 }
 
+spec fn failures_after(exercise: Exercise, other: Exercise) -> Int {
+  tries_after(exercise, other).count(outcome => not outcome.passed)
+}
+
+// Whether it has no difficulty, and was failed by three in four of those who passed the other.
+spec fn stops_most(exercise: Exercise, other: Exercise) -> Bool {
+  tries = tries_after(exercise, other).size
+  exercise.place is :everyone_failed | :unmeasured(:top) | :unmeasured(:unknown)
+    and tries > 0
+    and 4 * failures_after(exercise, other) >= 3 * tries
+}
+
 // Whether it's a wall, if `hardest` is the hardest exercise before it.
 spec fn is_wall(exercise: Exercise, hardest: Exercise, early: Map<Size, Confidence>) -> Bool {
-  tried = tries_after(exercise, hardest)
-  exercise.place is :everyone_failed | :unmeasured(:top) | :unmeasured(:unknown)
-    and not early.has(exercise.position)
-    and tried.size > 0
-    and 4 * tried.count(outcome => not outcome.passed) >= 3 * tried.size
+  stops_most(exercise, hardest) and not early.has(exercise.position)
 }
 
 spec fn Wall.has_counts_of(self, exercise: Exercise) -> Bool {
-  tried = tries_after(exercise, @after)
-  @tries == tried.size and @failures == tried.count(outcome => not outcome.passed)
+  @tries == tries_after(exercise, @after).size and @failures == failures_after(exercise, @after)
 }
 
 // Whether the exercise at `at` is among `found` just if it's a wall, and with the right counts.
@@ -461,6 +468,19 @@ pub fn of(panel: Panel, jump: Jump) -> Findings {
       exercise.measure() is none
         and exercise.passes < exercise.tries
         and not result.too_early.has(exercise.position)
+    }
+  }
+
+  // Whatever a few learners go on to do, what stops ten who were ready for it is found beyond
+  // chance.
+  claim every at, exercise in panel.exercises {
+    every other in panel.exercises[..at] {
+      if is_hardest(other, panel.exercises[..at], result.too_early)
+          and stops_most(exercise, other)
+          and failures_after(exercise, other) >= 10 {
+        result.too_early.get(exercise.position) == :sure
+          or (result.walls.get(exercise.position) is some(wall) and wall.failures >= 10)
+      }
     }
   }
 
