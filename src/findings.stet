@@ -351,9 +351,14 @@ spec fn stops_most(exercise: Exercise, other: Exercise) -> Bool {
     and 4 * failures_after(exercise, other) >= 3 * tries
 }
 
-// Whether it's a wall, if `hardest` is the hardest exercise before it.
+// Whether it's a wall, if `hardest` is the hardest exercise before it. One that looks too early is
+// only a wall if that could be chance, and the wall couldn't.
 spec fn is_wall(exercise: Exercise, hardest: Exercise, early: Map<Size, Confidence>) -> Bool {
-  stops_most(exercise, hardest) and not early.has(exercise.position)
+  stops_most(exercise, hardest) and match early.get(exercise.position) {
+    none => true
+    some(:tentative) => failures_after(exercise, hardest) >= 10
+    some(:sure) => false
+  }
 }
 
 spec fn Wall.has_counts_of(self, exercise: Exercise) -> Bool {
@@ -415,11 +420,15 @@ fn as_wall(
   claim (result is not none) == is_wall(exercise, hardest, early)
   claim if result is some(wall) { wall.after == hardest and wall.has_counts_of(exercise) }
 
-  if exercise.beyond() is none | some(:bottom) or early.has(exercise.position) { return none }
+  if exercise.beyond() is none | some(:bottom) { return none }
   tried = exercise.outcomes.value.filter(outcome => passers.has(outcome.learner))
   failures = tried.count(outcome => not outcome.passed)
   if tried.is_empty() or 4 * failures < 3 * tried.size { return none }
-  Wall { after: hardest, tries: tried.size, failures }
+  wall = Wall { after: hardest, tries: tried.size, failures }
+  match (early.get(exercise.position), wall.confidence()) {
+    (none, _) | (some(:tentative), :sure) => wall
+    else => none
+  }
 }
 
 fn find_walls(panel: Panel, early: Map<Size, Confidence>) -> Map<Size, Wall> {
@@ -446,9 +455,16 @@ fn find_walls(panel: Panel, early: Map<Size, Confidence>) -> Map<Size, Wall> {
 
 pub fn of(panel: Panel, jump: Jump) -> Findings {
   claim are_gaps_of(result.gaps, panel, jump)
-  claim are_early_in(result.too_early, panel, jump)
   claim are_steep_steps(result.steep_steps, panel, panel.exercises.size, result.too_early, jump)
-  claim are_walls(result.walls, panel, panel.exercises.size, result.too_early)
+
+  // What looks too early is too early, unless it's a wall.
+  spec looks_early = find_too_early(panel, jump)
+  claim are_early_in(looks_early, panel, jump)
+  claim are_walls(result.walls, panel, panel.exercises.size, looks_early)
+  claim every position: Size {
+    result.too_early.get(position)
+      == if result.walls.has(position) { none } else { looks_early.get(position) }
+  }
 
   // A teacher is never told to fill a gap that already has an exercise in it.
   claim every gap in result.gaps {
@@ -484,11 +500,17 @@ pub fn of(panel: Panel, jump: Jump) -> Findings {
     }
   }
 
-  early = find_too_early(panel, jump)
+  var early = find_too_early(panel, jump)
+  walls = find_walls(panel, early)
+  early.retain((position, _) => not walls.has(position))
+  prove every exercise in panel.exercises {
+    level_of(exercise, early) == level_of(exercise, looks_early)
+  }
+
   Findings {
     gaps: find_gaps(panel, jump),
     steep_steps: find_steep_steps(panel, early, jump),
-    walls: find_walls(panel, early),
+    walls,
     too_early: early,
   }
 }

@@ -83,8 +83,11 @@ test "beyond the top, the evidence is who failed it and passed something later" 
       failed = book.attempts.filter(tried => tried.exercise == shown.number and not tried.passed)
       passed = book.attempts.filter(tried => later.has(tried.exercise) and tried.passed)
       both = failed.count(first => passed.any(second => second.learner == first.learner))
-      verdict = of(panel, 1).too_early.get(shown.position)
-      expect (verdict is not none) == (both > 0)
+      found = of(panel, 1)
+      verdict = found.too_early.get(shown.position)
+      is_sure_wall = found.walls.get(shown.position)?.confidence() == :sure
+      expect (verdict is not none) == (both > 0 and not is_sure_wall)
+      expect both == 0 or found.walls.has(shown.position) == is_sure_wall
       expect (verdict == :sure) == (both >= 10)
     }
   }

@@ -93,7 +93,7 @@ fn wall_line(shown: Exercise, panel: Panel, book: Gradebook, jump: Jump) -> Text
     return none
   }
 
-  if early.has(shown.position) { return none }
+  if early.get(shown.position) == :sure { return none }
   hardest = try panel.exercises
     .filter(other => other.position < shown.position and not early.has(other.position))
     .filter(other => other.measure() is not none)
@@ -105,6 +105,7 @@ fn wall_line(shown: Exercise, panel: Panel, book: Gradebook, jump: Jump) -> Text
     book.attempts.filter(attempt => attempt.exercise == shown.number and ready.has(attempt.learner))
   failed = tried.count(attempt => not attempt.passed)
   if tried.is_empty() or F64(failed) / F64(tried.size) < 0.75 { return none }
+  if early.has(shown.position) and failed < 10 { return none }
   doubt = if failed < 10 { " This could be chance." } else { "" }
   "Wall: \"{shown.name}\" was failed by {failed} of {tried.size} who passed \"{hardest.name}\".{doubt}"
 }
