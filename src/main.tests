@@ -724,6 +724,26 @@ test "one learner who passes something later doesn't take away a wall" with scen
   )
 }
 
+test "a wall doesn't go by a bonus that only nine of its learners passed" with scenarios {
+  check_plan(
+    ["Print", "Loops", "Bonus", "Boss"],
+    "10.0 ".repeat(8) + "01.0 ".repeat(4) + "1110 ".repeat(9) + ".10. .10. .10. .01. .01.",
+    """
+      26 learners, 4 exercises, 82 first attempts
+      If first attempts decide who goes on, by a pass mark or by quitting, later exercises look too hard.
+
+      #  Exercise       Difficulty    Passed
+      1  Print         -0.60 ±1.02  17 of 21
+      2  Loops         +0.10 ±0.73  16 of 26
+      3  Bonus         +0.50 ±1.28  11 of 14
+      4  Boss      everyone failed   0 of 21
+
+      Wall: "Boss" was failed by 13 of 13 who passed "Loops".
+      Plan: Review "Boss", which would be a wall.
+      """,
+  )
+}
+
 test "--since leaves out earlier rows by their moments, so a retired exercise needn't be listed"
     with scenarios {
   with_tool(() => {

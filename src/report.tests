@@ -148,6 +148,15 @@ test "advice follows the sentence that stands in for findings" {
   expect report.ends_with("which exercises they pass.\nPlan: No changes.\n")
 }
 
+test "a bonus that three learners tried doesn't hide a wall" {
+  book = grid("10.0 01.0 11.0 ".repeat(100) + "1.0. 1.0. 0.1.")
+  expect planned_report(book, course.from_list(book.exercises, "A\nB\nC\nD"), 1).ends_with("""
+    Wall: "D" was failed by 200 of 200 who passed "B".
+    Plan: Review "D", which would be a wall.
+
+    """)
+}
+
 test "a wall that a mover goes past is reviewed as too early" {
   // Those who failed C passed A and B, and skipped D. So C is a wall until A comes after it.
   book = grid("01.1 01.0 00.1 ".repeat(20) + "10.0 " + "110. ".repeat(10))
