@@ -343,6 +343,22 @@ spec fn failures_after(exercise: Exercise, other: Exercise) -> Int {
   tries_after(exercise, other).count(outcome => not outcome.passed)
 }
 
+// Whether `footing` is what the exercise would go by as a wall: the hardest earlier one that ten of
+// its learners passed, or if there's none, the hardest of all.
+spec fn is_footing(
+  footing: Exercise,
+  exercise: Exercise,
+  earlier: [Exercise],
+  early: Map<Size, Confidence>,
+) -> Bool {
+  passed_by_ten = earlier.filter(other => tries_after(exercise, other).size >= 10)
+  if (any other in passed_by_ten { level_of(other, early) is not none }) {
+    is_hardest(footing, passed_by_ten, early)
+  } else {
+    is_hardest(footing, earlier, early)
+  }
+}
+
 // Whether it has no difficulty, and was failed by three in four of those who passed the other.
 spec fn stops_most(exercise: Exercise, other: Exercise) -> Bool {
   tries = tries_after(exercise, other).size
@@ -375,11 +391,11 @@ spec fn has_wall_verdict(
   exercise = panel.exercises.get(at) else return false
   earlier = panel.exercises[..at]
   match found.get(exercise.position) {
-    some(wall) => is_hardest(wall.after, earlier, early)
+    some(wall) => is_footing(wall.after, exercise, earlier, early)
       and is_wall(exercise, wall.after, early)
       and wall.has_counts_of(exercise)
     none => every other in earlier {
-      not (is_hardest(other, earlier, early) and is_wall(exercise, other, early))
+      not (is_footing(other, exercise, earlier, early) and is_wall(exercise, other, early))
     }
   }
 }
@@ -491,7 +507,7 @@ pub fn of(panel: Panel, jump: Jump) -> Findings {
   // chance.
   claim every at, exercise in panel.exercises {
     every other in panel.exercises[..at] {
-      if is_hardest(other, panel.exercises[..at], result.too_early)
+      if is_footing(other, exercise, panel.exercises[..at], result.too_early)
           and stops_most(exercise, other)
           and failures_after(exercise, other) >= 10 {
         result.too_early.get(exercise.position) == :sure

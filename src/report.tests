@@ -1,6 +1,8 @@
+import ./attempts { Attempt }
 import ./gradebook { Gradebook }
 import ./samples {
-  csv_of, grid, random_course, random_panel, random_rows, random_school, random_syllabus,
+  csv_of, grid, random_course, random_course_with_extras, random_panel, random_rows, random_school,
+  random_syllabus,
 }
 
 // Whether a line has this start and this part, and says that it could be chance just if it could.
@@ -86,6 +88,13 @@ test "the caution about who goes on is given unless everyone tried everything" (
   expect text(panels.of(book, order), order, book.doubts, 1).contains(goes_on) == not is_complete
 }
 
+fn tries_by_passers(shown: Exercise, other: Exercise, book: Gradebook) -> List<Attempt> {
+  ready = book.attempts
+    .filter(attempt => attempt.exercise == other.number and attempt.passed)
+    .map(attempt => attempt.learner)
+  book.attempts.filter(attempt => attempt.exercise == shown.number and ready.has(attempt.learner))
+}
+
 // The line for this exercise if it's a wall, worked out from the attempts in the ticket's words.
 fn wall_line(shown: Exercise, panel: Panel, book: Gradebook, jump: Jump) -> Text? {
   early = findings.of(panel, jump).too_early
@@ -94,15 +103,17 @@ fn wall_line(shown: Exercise, panel: Panel, book: Gradebook, jump: Jump) -> Text
   }
 
   if early.get(shown.position) == :sure { return none }
-  hardest = try panel.exercises
+  so_far = panel.exercises
     .filter(other => other.position < shown.position and not early.has(other.position))
     .filter(other => other.measure() is not none)
-    .max_by(other => ((other.measure() else panic("it's on the ruler")).difficulty, other.position))
-  ready = book.attempts
-    .filter(attempt => attempt.exercise == hardest.number and attempt.passed)
-    .map(attempt => attempt.learner)
-  tried =
-    book.attempts.filter(attempt => attempt.exercise == shown.number and ready.has(attempt.learner))
+  hardest = try so_far.max_by(
+    other => (
+      tries_by_passers(shown, other, book).size >= 10,
+      (other.measure() else panic("it's on the ruler")).difficulty,
+      other.position,
+    )
+  )
+  tried = tries_by_passers(shown, hardest, book)
   failed = tried.count(attempt => not attempt.passed)
   if tried.is_empty() or F64(failed) / F64(tried.size) < 0.75 { return none }
   if early.has(shown.position) and failed < 10 { return none }
@@ -111,7 +122,7 @@ fn wall_line(shown: Exercise, panel: Panel, book: Gradebook, jump: Jump) -> Text
 }
 
 test "each group's findings end with its walls, and nothing else is called one" (seed: u32) {
-  book = each(random_course(seed), random_school(seed))
+  book = each(random_course(seed), random_course_with_extras(seed), random_school(seed))
   jump: Jump = each(0.3, 1)
   order = course.from_list(book.exercises, book.exercises.sorted().join("\n"))
   all = panels.of(book, order)

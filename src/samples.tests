@@ -120,6 +120,23 @@ pub fn random_course(seed: u32) -> Gradebook {
   gradebook.read(text)
 }
 
+// A course of seven exercises, in the order of their numbers. Many learners take its main line, and
+// a few also try the extras. Some exercises are failed by all.
+pub fn random_course_with_extras(seed: u32) -> Gradebook {
+  var rng = random.new(seed), text = "learner,exercise,passed\n"
+  chances = List.filled_by(7, at => [0.8, 0.5, 0.3, 0.0][rng.below(min(2 + at, 4))])
+  are_extra = List.filled_by(7, at => at > 1 and rng.chance(0.5))
+  keen = 2 + rng.below(20)
+  for learner in 0..20 + rng.below(40) {
+    for exercise, chance in chances {
+      if (if learner < keen { rng.chance(0.3) } else { are_extra[exercise] }) { continue }
+      text += "{learner},Task {exercise},{rng.chance(chance)}\n"
+    }
+  }
+
+  gradebook.read(text)
+}
+
 // A course with these difficulties, in this order. Its exercises are A, B and so on.
 pub fn course_of(difficulties: [Logits], margin: Logits = 0.2) -> Panel {
   exercises = List.filled_by(
