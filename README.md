@@ -63,8 +63,9 @@ has an even chance of passing it. A *jump* is one logit, unless `--jump` says ot
 - **Steep step:** an exercise is a jump above the hardest so far, leaving out any that came too early.
   Its name is tagged "steep", unless it's too early itself.
 - **Wall:** an exercise is beyond the top or "can't be placed", and isn't too early. And of those who
-  tried it and passed the hardest so far on its ruler, at least three in four failed it. If it would be a
-  wall beyond chance, and its being too early could be chance, it's a wall and isn't too early.
+  tried it and passed the hardest so far on its ruler, at least three in four failed it. Here that's the
+  hardest that ten or more of its learners passed, if there is one. If it would be a wall beyond chance,
+  and its being too early could be chance, it's a wall and isn't too early.
 - **A question mark** means that there are too few attempts to rule out chance.
 - **Beyond the scale:** everyone passed it or everyone failed it, so it has no difficulty. It's "too
   hard to place" or "too easy to place" if that's true of just the learners who are on the ruler.

@@ -154,7 +154,7 @@ fn climb(panel: Panel, from: Exercise, to: Exercise) -> Climb {
   Climb { from, to, low, high, learners, confidence: confidence(easier, harder) }
 }
 
-// An exercise with no difficulty that stops most of those who passed the hardest one before it.
+// An exercise with no difficulty that stops most of those who passed an earlier one, `after`.
 // `tries` and `failures` count only those learners.
 pub data Wall { after: Exercise, tries: Size, failures: Size }
 
@@ -351,7 +351,8 @@ spec fn is_footing(
   earlier: [Exercise],
   early: Map<Size, Confidence>,
 ) -> Bool {
-  passed_by_ten = earlier.filter(other => tries_after(exercise, other).size >= 10)
+  passed_by_ten =
+    earlier.filter(other => other.passes >= 10 and tries_after(exercise, other).size >= 10)
   if (any other in passed_by_ten { level_of(other, early) is not none }) {
     is_hardest(footing, passed_by_ten, early)
   } else {
@@ -367,12 +368,12 @@ spec fn stops_most(exercise: Exercise, other: Exercise) -> Bool {
     and 4 * failures_after(exercise, other) >= 3 * tries
 }
 
-// Whether it's a wall, if `hardest` is the hardest exercise before it. One that looks too early is
-// only a wall if that could be chance, and the wall couldn't.
-spec fn is_wall(exercise: Exercise, hardest: Exercise, early: Map<Size, Confidence>) -> Bool {
-  stops_most(exercise, hardest) and match early.get(exercise.position) {
+// Whether it's a wall, going by `footing`. One that looks too early is only a wall if that could be
+// chance, and the wall couldn't.
+spec fn is_wall(exercise: Exercise, footing: Exercise, early: Map<Size, Confidence>) -> Bool {
+  stops_most(exercise, footing) and match early.get(exercise.position) {
     none => true
-    some(:tentative) => failures_after(exercise, hardest) >= 10
+    some(:tentative) => failures_after(exercise, footing) >= 10
     some(:sure) => false
   }
 }
@@ -414,33 +415,98 @@ spec fn are_walls(
     and every at in 0..count { has_wall_verdict(found, panel, at, early) }
 }
 
-spec fn are_passers_of(learners: Set<Size>, exercise: Exercise) -> Bool {
-  every learner: Size {
-    learners.has(learner) == exercise.outcomes.value.has(Outcome { learner, passed: true })
+// An exercise that a wall may go by, with the learners who passed it.
+type Rung { exercise: Exercise, level: Logits, passers: Set<Size> }
+  claim every learner: Size {
+    @passers.has(learner) == @exercise.outcomes.value.has(Outcome { learner, passed: true })
   }
+
+fn Rung.new(exercise: Exercise, level: Logits) -> Rung {
+  claim result.exercise == exercise and result.level == level
+
+  passes = exercise.outcomes.value.filter(outcome => outcome.passed)
+  Rung { exercise, level, passers: Set.of(passes.map(outcome => outcome.learner)) }
 }
 
-fn passers_of(exercise: Exercise) -> Set<Size> {
-  claim are_passers_of(result, exercise)
+fn Rung.tries_at(self, later: Exercise) -> List<Outcome> {
+  claim result == tries_after(later, @exercise)
 
-  Set.of(exercise.outcomes.value.filter(outcome => outcome.passed).map(outcome => outcome.learner))
+  later.outcomes.value.filter(outcome => @passers.has(outcome.learner))
 }
 
-fn as_wall(
-  exercise: Exercise,
-  hardest: Exercise,
-  passers: Set<Size>,
-  early: Map<Size, Confidence>,
-) -> Wall? {
-  proved require are_passers_of(passers, hardest)
-  claim (result is not none) == is_wall(exercise, hardest, early)
-  claim if result is some(wall) { wall.after == hardest and wall.has_counts_of(exercise) }
+// Whether enough of its passers tried the later one to show a wall beyond chance. Looking at its
+// total first saves counting for each exercise that few tried.
+fn Rung.has_enough_at(self, later: Exercise) -> Bool {
+  @exercise.passes >= sure_fails and @tries_at(later).size >= sure_fails
+}
 
-  if exercise.beyond() is none | some(:bottom) { return none }
-  tried = exercise.outcomes.value.filter(outcome => passers.has(outcome.learner))
+// Whether these are the panel's exercises that count, easiest first, and then in the course's
+// order.
+spec fn is_ladder(rungs: [Rung], panel: Panel, early: Map<Size, Confidence>) -> Bool {
+  (every rung in rungs {
+    panel.exercises.has(rung.exercise) and level_of(rung.exercise, early) == rung.level
+  })
+    and (every exercise in panel.exercises {
+      level_of(exercise, early) is none or any rung in rungs { rung.exercise == exercise }
+    })
+    and every at, rung in rungs {
+      every below in 0..at {
+        (rungs[below].level, rungs[below].exercise.position) <= (rung.level, rung.exercise.position)
+      }
+    }
+}
+
+fn ladder_of(panel: Panel, early: Map<Size, Confidence>) -> List<Rung> {
+  claim is_ladder(result, panel, early)
+
+  var rungs = List<Rung>()
+  for at, exercise in panel.exercises {
+    invariant every done in panel.exercises[..at] {
+      level_of(done, early) is none or any rung in rungs { rung.exercise == done }
+    }
+
+    if exercise.measure() is some(measure) and not early.has(exercise.position) {
+      rungs.push(Rung(exercise, measure.difficulty))
+    }
+  }
+
+  rungs.sort_by(rung => (rung.level, rung.exercise.position))
+  rungs
+}
+
+// Finds the rung that the exercise at `at` would go by as a wall.
+fn find_footing(panel: Panel, at: Size, ladder: [Rung], early: Map<Size, Confidence>) -> Size? {
+  proved require at < panel.exercises.size and is_ladder(ladder, panel, early)
+  spec earlier = panel.exercises[..at]
+  claim if result is some(found) {
+    is_footing(ladder[found].exercise, panel.exercises[at], earlier, early)
+  }
+
+  claim every other in earlier {
+    if is_footing(other, panel.exercises[at], earlier, early) {
+      result is some(found) and ladder[found].exercise == other
+    }
+  }
+
+  exercise = panel.exercises[at]
+  ladder.find_last_where(
+    rung => rung.exercise.position < exercise.position and rung.has_enough_at(exercise)
+  ) else ladder.find_last_where(rung => rung.exercise.position < exercise.position)
+}
+
+fn could_be_wall(exercise: Exercise) -> Bool { exercise.beyond() is some(:top | :unknown) }
+
+fn as_wall(exercise: Exercise, footing: Rung, early: Map<Size, Confidence>) -> Wall? {
+  proved require could_be_wall(exercise)
+  claim (result is not none) == is_wall(exercise, footing.exercise, early)
+  claim if result is some(wall) {
+    wall.after == footing.exercise and wall.has_counts_of(exercise)
+  }
+
+  tried = footing.tries_at(exercise)
   failures = tried.count(outcome => not outcome.passed)
   if tried.is_empty() or 4 * failures < 3 * tried.size { return none }
-  wall = Wall { after: hardest, tries: tried.size, failures }
+  wall = Wall { after: footing.exercise, tries: tried.size, failures }
   match (early.get(exercise.position), wall.confidence()) {
     (none, _) | (some(:tentative), :sure) => wall
     else => none
@@ -450,18 +516,15 @@ fn as_wall(
 fn find_walls(panel: Panel, early: Map<Size, Confidence>) -> Map<Size, Wall> {
   claim are_walls(result, panel, panel.exercises.size, early)
 
-  var found = Map<Size, Wall>(), hardest: Exercise? = none, passers = Set<Size>()
+  var found = Map<Size, Wall>()
+  if not panel.exercises.any(could_be_wall) { return found }
+  ladder = ladder_of(panel, early)
   for at, exercise in panel.exercises {
     invariant are_walls(found, panel, at, early)
-    invariant match hardest {
-      some(top) => is_hardest(top, panel.exercises[..at], early) and are_passers_of(passers, top)
-      none => every done in panel.exercises[..at] { level_of(done, early) is none }
-    }
 
-    if is_new_hardest(exercise, hardest, early) {
-      hardest = exercise
-      passers = passers_of(exercise)
-    } else if hardest is some(top) and as_wall(exercise, top, passers, early) is some(wall) {
+    if could_be_wall(exercise)
+        and find_footing(panel, at, ladder, early) is some(footing)
+        and as_wall(exercise, ladder[footing], early) is some(wall) {
       found[exercise.position] = wall
     }
   }
@@ -507,7 +570,7 @@ pub fn of(panel: Panel, jump: Jump) -> Findings {
   // chance.
   claim every at, exercise in panel.exercises {
     every other in panel.exercises[..at] {
-      if is_footing(other, exercise, panel.exercises[..at], result.too_early)
+      if is_footing(other, exercise, panel.exercises[..at], looks_early)
           and stops_most(exercise, other)
           and failures_after(exercise, other) >= 10 {
         result.too_early.get(exercise.position) == :sure
@@ -519,10 +582,6 @@ pub fn of(panel: Panel, jump: Jump) -> Findings {
   var early = find_too_early(panel, jump)
   walls = find_walls(panel, early)
   early.retain((position, _) => not walls.has(position))
-  prove every exercise in panel.exercises {
-    level_of(exercise, early) == level_of(exercise, looks_early)
-  }
-
   Findings {
     gaps: find_gaps(panel, jump),
     steep_steps: find_steep_steps(panel, early, jump),

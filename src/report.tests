@@ -168,6 +168,12 @@ test "a bonus that three learners tried doesn't hide a wall" {
     """)
 }
 
+test "a wall goes by a harder exercise once ten of its own learners have passed that" {
+  (count, expected) = each((9, "29 of 29 who passed \"B\""), (10, "10 of 10 who passed \"C\""))
+  rows = "10.0 01.0 .10. .10. .01. ".repeat(20) + "1110 ".repeat(count)
+  expect report_of(rows).ends_with("\nWall: \"D\" was failed by {expected}.\n")
+}
+
 test "a wall that a mover goes past is reviewed as too early" {
   // Those who failed C passed A and B, and skipped D. So C is a wall until A comes after it.
   book = grid("01.1 01.0 00.1 ".repeat(20) + "10.0 " + "110. ".repeat(10))
