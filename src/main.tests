@@ -744,6 +744,54 @@ test "a wall doesn't go by a bonus that only nine of its learners passed" with s
   )
 }
 
+test "two learners who get ahead don't hide a step that a hundred showed" with scenarios {
+  first = "10.... ".repeat(80) + "01.... ".repeat(20) + "110... 101... "
+  second = "...10. ".repeat(12) + "...01. ".repeat(3) + "...110 ...101"
+  check_plan(["Print", "Loops", "Lists", "Draw", "Spin", "Maze"], first + second, """
+    119 learners, 6 exercises, 242 first attempts
+    Too little links these 2 groups to share a ruler. Don't compare numbers between them.
+    If first attempts decide who goes on, by a pass mark or by quitting, later exercises look too hard.
+
+    Group 1 of 2: 102 learners, 3 exercises
+
+    #  Exercise   Difficulty     Passed
+    1  Print     -1.01 ±1.02  82 of 102
+    2  Loops     +0.39 ±1.01  21 of 102
+    3  Lists     +0.61 ±1.97     1 of 2
+
+    Gap: 1.40 logits between "Print" and "Loops", with 100 learners in it.
+    Steep step: "Loops" is 1.40 logits up from "Print".
+    Plan: Add 1 exercise just before "Loops", at about -0.31.
+
+    Group 2 of 2: 17 learners, 3 exercises
+
+    #  Exercise   Difficulty    Passed
+    4  Draw      -1.05 ±1.23  14 of 17
+    5  Spin      +0.42 ±1.12   4 of 17
+    6  Maze      +0.63 ±1.98    1 of 2
+
+    Gap: 1.47 logits between "Draw" and "Spin", with 15 learners in it. This could be chance.
+    Steep step: "Spin" is 1.47 logits up from "Draw". This could be chance.
+    Plan: No changes.
+    """)
+}
+
+test "a bonus that two learners tried doesn't keep an early exercise from moving" with scenarios {
+  check_plan(["Bonus", "Nested", "Loops"], ".01 ".repeat(80) + ".10 ".repeat(20) + "101 011", """
+    102 learners, 3 exercises, 206 first attempts
+    If first attempts decide who goes on, by a pass mark or by quitting, later exercises look too hard.
+
+    #  Exercise   Difficulty     Passed
+    1  Bonus     +0.61 ±1.97     1 of 2
+    2  Nested    +0.39 ±1.01  21 of 102
+    3  Loops     -1.01 ±1.02  82 of 102
+
+    Gap: 1.40 logits between "Loops" and "Nested", with 100 learners in it.
+    Too early: "Nested" is much harder than what follows it.
+    Plan: Move "Nested" to just after "Loops".
+    """)
+}
+
 test "--since leaves out earlier rows by their moments, so a retired exercise needn't be listed"
     with scenarios {
   with_tool(() => {
