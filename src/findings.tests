@@ -1,6 +1,7 @@
+import random
 import ./course
 import ./gradebook
-import ./samples { course_of, outcomes, random_rows, random_school }
+import ./samples { course_of, grid, outcomes, random_rows, random_school }
 
 fn early_in(difficulties: [Logits]) -> List<Size> {
   of(course_of(difficulties), 1).too_early.keys()
@@ -46,6 +47,32 @@ test "findings are tentative when margins meet" {
   expect found.gaps[0].confidence == :tentative
   expect found.steep_steps[0].confidence == :tentative
   expect found.too_early[2] == :tentative
+}
+
+test "however few try the rest of a ruler, a pair's own learners can rule out chance" (seed: u32) {
+  var rng = random.new(seed)
+  few = 1 + rng.below(20)
+  many = 3 * few + rng.below(30)
+
+  // These learners try just one of the last two, so they say nothing about the difference.
+  var rows = ""
+  for extra in ["1..0. 0..1. ", ".1.0. .0.1. ", "..10. ..01. "][..rng.below(4)] {
+    rows += extra.repeat(1 + rng.below(2))
+  }
+
+  goes_up = each(true, false)
+  (ups, downs) = if goes_up { (many, few) } else { (few, many) }
+  book = grid(rows + "...10 ".repeat(ups) + "...01 ".repeat(downs) + "11111")
+  [panel] =
+    panels.of(book, course.from_list(book.exercises, "A\nB\nC\nD\nE")) else panic("one group")
+  (some(d), some(e)) =
+    (panel.exercises[3].measure(), panel.exercises[4].measure()) else panic("both are on the ruler")
+  apart = (e.difficulty - d.difficulty).abs()
+  standard_error = (1.0 / F64(many) + 1.0 / F64(few)).sqrt()
+  is_sure = F64(apart.units) / 100.0 > 3.0 * standard_error or apart > d.margin + e.margin
+  found = of(panel, 1)
+  verdict = if goes_up { found.step_up_to(5)?.confidence } else { found.too_early.get(4) }
+  expect verdict == if is_sure { Confidence.sure } else { Confidence.tentative }
 }
 
 test "an exercise beyond the top is too early if those who failed it passed what follows" {
