@@ -47,6 +47,7 @@ None.
 - Learners who passed or failed all that they tried on a ruler are counted beyond it, with no skill.
 - An exercise above a cliff is never too early for those below it.
 - A cliff "could be chance" if fewer than ten learners are behind it.
+- The difference that's compared with three of its standard errors is that of the printed difficulties.
 - If two exercises tie as the hardest so far, a steep step or a wall goes by the later one.
 - A wall counts everyone who passed that exercise and tried the wall, even those with no skill.
   Walls follow their own group's other findings, in the course's order.

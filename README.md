@@ -66,7 +66,9 @@ has an even chance of passing it. A *jump* is one logit, unless `--jump` says ot
   tried it and passed the hardest so far on its ruler, at least three in four failed it. Here that's the
   hardest that ten or more of its learners passed, if there is one. If it would be a wall beyond chance,
   and its being too early could be chance, it's a wall and isn't too early.
-- **A question mark** means that there are too few attempts to rule out chance.
+- **A question mark** means that there are too few attempts to rule out chance. A difference is beyond
+  chance if the two margins don't meet, or if it's more than three standard errors of that difference
+  itself. Exercises that few tried widen every margin on their ruler, but not that error.
 - **Beyond the scale:** everyone passed it or everyone failed it, so it has no difficulty. It's "too
   hard to place" or "too easy to place" if that's true of just the learners who are on the ruler.
 - **Groups** get separate rulers unless their results link them both ways. A **cliff** is a link

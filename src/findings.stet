@@ -51,19 +51,18 @@ pub fn when_one_way(learners: Int) -> Confidence {
   if learners >= sure_fails { :sure } else { :tentative }
 }
 
-// Whether the difference is more than both margins together.
+// Whether the difference is more than both margins together, or than its own margin.
 spec fn is_beyond_chance(easier: Measure, harder: Measure) -> Bool {
-  harder.difficulty - easier.difficulty > easier.margin + harder.margin
+  difference = harder.difficulty - easier.difficulty
+  difference > easier.margin + harder.margin
+    or (harder.difference_margins.value.get(easier.index) is some(own) and difference > own)
 }
 
 fn confidence(easier: Measure, harder: Measure) -> Confidence {
   claim (result is :sure) == is_beyond_chance(easier, harder)
 
-  if easier.difficulty + easier.margin < harder.difficulty - harder.margin {
-    :sure
-  } else {
-    :tentative
-  }
+  doubt = min(easier.margin + harder.margin, harder.difference_margins.value[easier.index])
+  if harder.difficulty - easier.difficulty > doubt { :sure } else { :tentative }
 }
 
 // Returns none unless the exercise is a jump harder than `other`.

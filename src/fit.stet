@@ -7,7 +7,15 @@ import ./attempts { Attempt }
 import ./cholesky { Triangle }
 import ./model
 
-pub data Estimate { difficulty: F64, standard_error: F64 }
+pub data Estimate {
+  difficulty: F64,
+  // How far it may be off, measured from the mean difficulty.
+  standard_error: F64,
+  // Its place among the fit's exercises.
+  index: Size,
+  // The standard error of its difference from each of those, by their indexes.
+  difference_errors: List<F64>,
+}
 
 // The keys are the exercises' and the learners' numbers. The mean difficulty is 0.
 pub data Fit { exercises: Map<Size, Estimate>, skills: Map<Size, F64> }
@@ -95,28 +103,38 @@ fn Evidence.climb(self, from: Point, step: [F64]) -> Point {
   fail DidNotSettle {}
 }
 
-// How far one of `count` difficulties may be off, measured from their mean.
-fn standard_error(curvature: cholesky.Factor, at: Size, count: Size) -> F64 {
-  var from_mean = List.filled(count, -1.0 / F64(count))
-  from_mean[at] += 1.0
-  cholesky.dot(from_mean, curvature.solve(from_mean)).sqrt()
+// The weights that measure one of `count` difficulties from their mean.
+fn from_mean(at: Size, count: Size) -> List<F64> {
+  var weights = List.filled(count, -1.0 / F64(count))
+  weights[at] += 1.0
+  weights
+}
+
+fn with_errors(difficulties: [F64], curvature: cholesky.Factor) -> List<Estimate> {
+  count = difficulties.size
+  covariance = List.filled_by(count, at => curvature.solve(from_mean(at, count)))
+  List.filled_by(count, at => Estimate {
+    difficulty: difficulties[at],
+    standard_error: cholesky.dot(from_mean(at, count), covariance[at]).sqrt(),
+    index: at,
+    difference_errors: List.filled_by(count, other => difference_error(covariance, at, other)),
+  })
+}
+
+// Any doubt about the mean is the same for both, and so it cancels.
+fn difference_error(covariance: [List<F64>], a: Size, b: Size) -> F64 {
+  ((covariance[a][a] - covariance[a][b]) + (covariance[b][b] - covariance[b][a])).sqrt()
 }
 
 // Finds the most likely difficulties by Newton's method.
 fn Evidence.estimates(self) -> List<Estimate> {
-  count = @passes.size
-  var point = @at(List.filled(count, 0.0))
+  var point = @at(List.filled(@passes.size, 0.0))
   for _ in 0..max_rounds {
     curvature = cholesky.factor(point.curvature) else fail DidNotSettle {}
     step = curvature.solve(point.slope)
 
     // What's left is under a ten-thousandth of a standard error.
-    if cholesky.dot(point.slope, step) < 1e-8 {
-      return List.filled_by(count, at => Estimate {
-        difficulty: point.difficulties[at],
-        standard_error: standard_error(curvature, at, count),
-      })
-    }
+    if cholesky.dot(point.slope, step) < 1e-8 { return with_errors(point.difficulties, curvature) }
 
     point = @climb(point, step)
   }

@@ -11,6 +11,12 @@ test "two exercises are as far apart as the log odds of passing one and not the 
   expect fit.skills[0].is_near(0.0, 1e-4)
 }
 
+test "the error of a difference doesn't depend on the ruler's average" {
+  rows = "10. ".repeat(4000) + "01. ".repeat(1000) + each("", "110 101")
+  fit = of(grid(rows).attempts)
+  expect fit.exercises[0].difference_errors[fit.exercises[1].index].is_near(0.03535, 1e-4)
+}
+
 test "every core has a fit, centered on 0, whatever the order of its rows" (seed: u32) {
   for group in groups.split(gradebook.read(csv_of(random_rows(seed)))) {
     fit = of(group.core)
@@ -19,6 +25,11 @@ test "every core has a fit, centered on 0, whatever the order of its rows" (seed
     for exercise, estimate in fit.exercises {
       expect estimate.standard_error > 0.0
       expect estimate.difficulty.is_near(backward.exercises[exercise].difficulty, 1e-3)
+      for number, other in fit.exercises {
+        error = estimate.difference_errors[other.index]
+        reversed = backward.exercises[number].difference_errors[backward.exercises[exercise].index]
+        expect (error > 0.0) == (number != exercise) and error.is_near(reversed, 1e-3)
+      }
     }
   }
 }
@@ -110,6 +121,22 @@ test "the truth is within two standard errors about 95 times in 100" {
   }
 
   expect 930 <= hits <= 975
+}
+
+test "a true difference is within two of its standard errors about 95 times in 100" {
+  var hits = 0
+  for seed in 0..125 {
+    fit = of(groups.split(course_with_dropouts(seed, 400))[0].core)
+    for a, first in fit.exercises {
+      for b, second in fit.exercises {
+        truth = true_difficulties[a] - true_difficulties[b]
+        margin = 2.0 * first.difference_errors[second.index]
+        if a < b and truth.is_near(first.difficulty - second.difficulty, margin) { hits += 1 }
+      }
+    }
+  }
+
+  expect 930 <= 1000 * hits / (125 * 28) <= 975
 }
 
 // Fifty learners put each exercise above the one before it, and one learner closes the ring.

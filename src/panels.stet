@@ -10,8 +10,15 @@ import ./groups { Class, Group }
 // The ruler's unit. Measures are rounded once, so that findings agree with the numbers shown.
 pub type Logits = Decimal(2)
 
-// The margin is two standard errors, which covers the true difficulty about 95 times in 100.
-pub data Measure { difficulty: Logits, margin: Logits }
+pub data Measure {
+  difficulty: Logits,
+  // Two standard errors, which covers the true difficulty about 95 times in 100.
+  margin: Logits,
+  // Its place among its ruler's measures, whatever the course's order.
+  index: Size,
+  // Three standard errors of its difference from each of those, by their indexes.
+  difference_margins: Frozen<List<Logits>>,
+}
 
 // Which end of the ruler something is beyond.
 pub type Beyond = top | bottom | unknown
@@ -146,14 +153,18 @@ spec fn Panel.straddles(self, class: Class) -> Bool {
 
 pub fn Panel.has_ruler(self) -> Bool { @exercises.any(exercise => exercise.place is :on_scale(_)) }
 
-fn to_logits(value: F64) -> Logits {
-  Logits.from_float(value, :half_even) else panic("a fit is finite")
+fn to_logits(value: F64, rounding: Round = :half_even) -> Logits {
+  Logits.from_float(value, rounding) else panic("a fit is finite")
 }
 
 fn to_measure(estimate: fit.Estimate) -> Measure {
+  // A difference is in whole hundredths, so rounding these down doesn't change which is more.
+  difference_margins = estimate.difference_errors.map(error => to_logits(3.0 * error, :floor))
   Measure {
     difficulty: to_logits(estimate.difficulty),
     margin: to_logits(2.0 * estimate.standard_error),
+    index: estimate.index,
+    difference_margins: Frozen.of(difference_margins),
   }
 }
 

@@ -7,8 +7,18 @@ test "what everyone passed or failed is beyond the scale, and moves nothing on i
   [panel] = panels_of(grid("1100 1100 1100 1010 1110 1000 1...")) else panic("one group")
   expect panel.exercises.map(exercise => exercise.place) == [
     :everyone_passed,
-    :on_scale(Measure { difficulty: -0.55, margin: 1.15 }),
-    :on_scale(Measure { difficulty: 0.55, margin: 1.15 }),
+    :on_scale(Measure {
+      difficulty: -0.55,
+      margin: 1.15,
+      index: 0,
+      difference_margins: Frozen.of([0, 3.46]),
+    }),
+    :on_scale(Measure {
+      difficulty: 0.55,
+      margin: 1.15,
+      index: 1,
+      difference_margins: Frozen.of([3.46, 0]),
+    }),
     :everyone_failed,
   ]
   expect panel.learners
