@@ -80,6 +80,15 @@ expect_text out 'row order alone: 10,000.'
 expect_text out 'Wall: "Boss" was failed by'
 [ "$(grep -c '>wall<' wall.svg)" = 1 ]
 
+# Five more learners don't hide that wall, by trying a bonus before it or by getting past it.
+{ cat wall.csv; printf '%s,1\n' 'v,Task 100,1' v,Bonus,0 'w,Task 100,1' w,Bonus,0 'x,Task 100,0' x,Bonus,1 \
+  'y,Task 100,1' y,Finale,0 'z,Task 100,0' z,Boss,0 z,Finale,1; } > extras.csv
+{ seq -f 'Task %g' 100; printf 'Bonus\nBoss\nFinale\n'; } > extras.txt
+cat extras.csv | expect_exit 0 "$PROGRAM" /dev/stdin --course extras.txt --out wall.svg --plan new.txt
+expect_text out 'Plan: Move "Task 30"'
+expect_text out 'Plan: Review "Boss", which would be a wall.'
+[ "$(grep -c '>wall<' wall.svg)" = 1 ]
+
 # The same school over two terms. Half its learners passed "Retired" last term, and retry it in this.
 awk -F, 'NR == 1 { print $0 ",time"; next } { print $0 "," ($1 <= 5000 ? "2026-09-07" : "2027-01-04") }
   $2 == "Task 100" && $1 <= 5000 { print $1 ",Retired,1,2026-09-08"; print $1 ",Retired,0,2027-01-05" }
