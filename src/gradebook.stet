@@ -51,7 +51,9 @@ pub fn Gradebook.new(
 
   claim if succeeds {
     every kept in result.attempts {
-      all.has(kept) and every other in all { not attempts.is_numbered_after(kept, other) }
+      all.has(kept)
+        and not kept.is_before(since)
+        and every other in all { not attempts.is_numbered_after(kept, other) }
     }
   }
 
@@ -362,6 +364,9 @@ fn parse(text: Str, since: Time?) -> Gradebook {
   }
 
   claim if succeeds { result.attempts.size > 0 }
+  claim if succeeds {
+    every kept in result.attempts { not kept.is_before(since?.value) }
+  }
 
   // Whatever the times say, a row that's numbered as a retry of another row never counts.
   claim if succeeds {
