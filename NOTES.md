@@ -55,7 +55,8 @@ None.
   report and the chart caution that later exercises may look too hard.
 - The cautions come in this order: separate groups, a guessed order, rows before `--since`, retries
   left out, results settled by row order, and who goes on. Each is whole on a line of its own.
-- A long name is cut short beside the ruler, and is whole in its tooltip.
+- A long name is cut short beside the ruler, and is whole in its tooltip. In a finding or in advice it's
+  whole too, and a word is only broken if it's wider than a line.
 - The name at the top of a steep step is tagged "steep" or "steep?", unless it's too early.
 - A mover looks for the first later exercise on its ruler that's at least as hard and isn't too early
   at all, going by today's findings. It lands just after the last one before that which is on its

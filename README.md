@@ -82,7 +82,7 @@ unless everyone tried everything. In simulations:
 - If one fail in ten ends a learner's course, the ruler stretches by about a tenth, and if three in
   ten do, by a third. If every fail does, there's no ruler.
 
-Margins are approximate, and don't allow for that.
+Margins and standard errors are approximate, and don't allow for that.
 
 Ten million attempts at 100 exercises take 5 to 20 seconds and 3.3 GB. 3,000 exercises on one ruler
 take two minutes, and twice as many take eight times as long.
@@ -138,11 +138,12 @@ Proved of the rulers:
 - **Findings.** The gaps, steep steps, early exercises and walls that are found in a group are exactly
   those that the rules above describe, each once. A wall has the right counts, and no difficulty. An
   exercise is only judged in the group that it's shown with, so a wall for another group can be missed.
-- **Chance.** A gap or a step "could be chance" just when its ends' margins meet, and a wall just when
-  it counts fewer than ten fails. An early exercise could be, unless it's both a jump above and clear of
-  the margins of most of the next five, or it's beyond the top and ten or more who failed it passed a
-  later one. These are rules of thumb: exercises that few learners tried widen every margin on their
-  ruler, so even a step that thousands have shown can be called chance, and get no advice.
+- **Chance.** A gap or a step "could be chance" just when its ends' margins meet and it's within three
+  of its own standard errors, and a wall just when it counts fewer than ten fails. An early exercise could
+  be, unless it's a jump above most of the next five, beyond chance, or it's beyond the top and ten or more
+  who failed it passed a later one. What has a wall's share of fails, and at least ten, is always found
+  beyond chance, as a wall or as too early. These are rules of thumb: a step starts from the hardest so
+  far even if few learners tried that, so it can still be missed or called chance.
 - **Room for names.** The places worked out for the names beside a ruler are at least a line apart.
 
 Proved of the plan:
@@ -157,15 +158,17 @@ Proved of the plan:
 
 It's also proved that the chart and the report are given the groups and the three counts that came from
 the file, and that nothing is saved until the checks of `--out`, `--plan`, `--since` and `--keep` pass.
+The first two are made with the contents of each input.
 
 Only tested:
-- **Reading:** the file's rows, cells and times, which rows are bad, WHEN, what those four checks refuse,
-  and that the findings and the plan go by the `--jump` and `--keep` that you gave.
+- **Reading:** the file's rows, cells and times, which rows are bad or are headers, WHEN, which inputs are
+  piped, what those four checks refuse, and that the findings and the plan go by the `--jump` and `--keep`
+  that you gave.
 - **Rows that don't count** change nothing but the cautions, except that one before `--since` rules out
   its retries. A learner or an exercise that has only such rows is absent.
 - **The course's order** follows `--course`, or else the learners' paths.
-- **The fit:** the difficulties, margins and skills that the findings and the plan go by. The tests use
-  exact small cases, and simulated courses with known difficulties.
+- **The fit:** the difficulties, margins, errors of differences and skills that the findings and the
+  plan go by. The tests use exact small cases, and simulated courses with known difficulties.
 - **What's off the scale:** which exercises are too hard or too easy to place, which group they're shown
   with, how many who failed one passed a later one, and finding cliffs.
 - **Showing:** which cautions appear, all wording, the histogram, and writing the plan so that `--course`
