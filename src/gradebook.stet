@@ -395,7 +395,6 @@ fn parse(text: Str, since: Time?) -> Gradebook {
     }
 
     invariant every Parser.read_row returned attempt { all.has(attempt) }
-    invariant Parser.read_row never failed
 
     all.push(parser.read_row(rows) catch mistake { fail Invalid { line: rows.line, mistake } })
   }
