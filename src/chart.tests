@@ -12,10 +12,8 @@ fn chart_of(book: Gradebook) -> Text {
 // What a reader sees, in the order that it's drawn, with a bar after each piece of text.
 fn words_in(picture: Str) -> Text {
   texts = picture.lines().filter_map(line => line.strip_suffix("</text>"))
-  "|" + texts
-    .map(line => "{line.cut_last('>').1 else panic("there's a tag")}|")
-    .join("")
-    .replace("&#39;", "'")
+  words = texts.map(line => "{line.cut_last('>').1 else panic("there's a tag")}|")
+  svg.with_plain_quotes("|" + words.join(""))
 }
 
 test "what everyone passed or failed is beyond the scale, with no number" {
@@ -309,7 +307,7 @@ test "each group's advice is under its own heading, and untried names are nowher
   plans = all.map(panel => plan.of(panel, 1, Set()))
   picture = draw(all, order, book.doubts, 1, plans)
   expect not picture.contains("Video")
-  words = words_in(picture).replace("&quot;", "\"")
+  words = words_in(picture)
   for at, section in words.replace("|Group ", "|\n").lines().last_items(all.size) {
     advice = report.advice(plans[at])
     expect section.contains("|{advice.join("|")}|") and section.count("Plan: ") == advice.size
@@ -328,7 +326,7 @@ test "advice is whole and within the page, however long its names and lists are"
 
   var shown = "", above = 0
   for row in planned_shapes(panel, 0.01, planned).filter(shape => shape.has_fill(:plan)) {
-    words = (row.words() else break).replace("&quot;", "\"")
+    words = svg.with_plain_quotes(row.words() else break)
     expect F64(row.x()) + layout.text_width(words, 13) <= F64(page_width - margin)
     expect row.y() >= above + row_height
     above = row.y()
@@ -363,7 +361,7 @@ test "all text is within the page, and each finding is whole, whatever the names
   panel = Panel(renamed, drawn.learners)
   var shown = ""
   for shape in shapes_of(panel, 1, [plan.of(panel, 1, Set())]) {
-    words = (shape.words() else continue).replace("&quot;", "\"").replace("&#39;", "'")
+    words = svg.with_plain_quotes(shape.words() else continue)
     width = layout.text_width(words, shape.x("font-size"))
     left = F64(shape.x()) - match shape.attribute("text-anchor") {
       some("end") => width

@@ -2,6 +2,7 @@
 import random
 import server/scenarios { CommandResult, read_file, run_command, write_file }
 import ./samples { Row, csv_of, random_rows }
+import ./svg
 
 const two_exercises = """
   learner,exercise,passed
@@ -187,19 +188,24 @@ test "nothing that's printed or saved depends on the learners' ids" (seed: u32) 
   })
 }
 
-// Checks the whole report, and that the chart has each of its cautions and walls.
-fn check_report(attempts: Str, list: Str, expected: Str) {
+// Checks the whole report, and that chart.svg has its totals, its cautions, its walls and just its
+// advice.
+fn check_run(arguments: Str, expected: Str) {
+  expect run_command(arguments) == CommandResult { exit_code: 0, stdout: "{expected}\n" }
+  picture = svg.with_plain_quotes(read_file("chart.svg") else panic("it's saved"))
+  heading = expected.cut_text("\n\n").0.lines()
+  walls = expected.lines().filter_map(line => line.strip_prefix("Wall: "))
+  advice = expected.lines().filter(line => line.starts_with("Plan: "))
+  for line in heading + walls + advice { expect picture.contains(">{line}<") }
+  expect picture.count("Plan: ") == advice.size
+}
+
+// Does `check_run` on a new machine, with these attempts and this course list.
+fn check_course(attempts: Str, list: Str, expected: Str, options: Str = "") {
   with_tool(() => {
     write_file("in.csv", attempts)
-    write_file("order", list)
-    expect run_command("in.csv --course order -o c.svg")
-      == CommandResult { exit_code: 0, stdout: "{expected}\n" }
-    picture = read_file("c.svg") else panic("it's saved")
-    words = picture.replace("&#39;", "'").replace("&quot;", "\"")
-    for line in expected.cut_text("\n\n").0.lines() { expect words.contains(">{line}<") }
-    for line in expected.lines() {
-      if line.strip_prefix("Wall: ") is some(wall) { expect words.contains(">{wall}<") }
-    }
+    write_file("course.txt", list)
+    check_run("in.csv --course course.txt --out chart.svg {options}", expected)
   })
 }
 
@@ -213,8 +219,9 @@ fn csv_of_grid(names: [Str], rows: Str) -> Text {
   attempts
 }
 
-fn check_grid(names: [Str], rows: Str, expected: Str) {
-  check_report(csv_of_grid(names, rows), names.join("\n"), expected)
+// The course has the grid's columns, in their order.
+fn check_grid(names: [Str], rows: Str, expected: Str, options: Str = "") {
+  check_course(csv_of_grid(names, rows), names.join("\n"), expected, options)
 }
 
 test "a last exercise that everyone failed is a wall" with scenarios {
@@ -289,7 +296,7 @@ test "walls follow the other findings, and what's too early isn't one" with scen
 }
 
 test "retries whose first attempts aren't in the file are left out, with a caution" with scenarios {
-  check_report(
+  check_course(
     """
       learner,exercise,passed,attempt
       k1,Print,1,1
@@ -330,7 +337,7 @@ test "a file of nothing but retries is refused, and nothing is saved" with scena
 }
 
 test "a newest-first file with its times in an ignored column gets a caution" with scenarios {
-  check_report(
+  check_course(
     """
       learner,exercise,passed,date
       k1,Loops,1,2027-01-09
@@ -360,7 +367,7 @@ test "a newest-first file with its times in an ignored column gets a caution" wi
 }
 
 test "two results on one day get a caution, unless an earlier day settles it" with scenarios {
-  check_report(
+  check_course(
     """
       learner,exercise,passed,time
       k1,Print,1,2027-01-04
@@ -476,15 +483,6 @@ test "a plan that's refused saves nothing" with scenarios {
     expect read_file("in.csv") == two_exercises and read_file("order") == "Print\nVideo\nLoops\n"
     expect read_file("c.svg") == old_chart and read_file("p") is none
   })
-}
-
-// Checks the whole report, and that the chart has just the same advice.
-fn check_run(arguments: Str, expected: Str) {
-  expect run_command(arguments) == CommandResult { exit_code: 0, stdout: "{expected}\n" }
-  picture = read_file("chart.svg") else panic("it's saved")
-  words = picture.replace("&#39;", "'").replace("&quot;", "\"")
-  advice = expected.lines().filter(line => line.starts_with("Plan: "))
-  expect words.count("Plan: ") == advice.size and advice.all(line => words.contains(">{line}<"))
 }
 
 test "a plan moves what's too early unless it's kept, and its list is read back" with scenarios {
@@ -696,16 +694,8 @@ test "what could be chance gets no advice" with scenarios {
   })
 }
 
-fn check_plan(names: [Str], rows: Str, expected: Str) {
-  with_tool(() => {
-    write_file("in.csv", csv_of_grid(names, rows))
-    write_file("course.txt", names.join("\n"))
-    check_run("in.csv --course course.txt --out chart.svg --plan plan.txt", expected)
-  })
-}
-
 test "one learner who passes something later doesn't take away a wall" with scenarios {
-  check_plan(
+  check_grid(
     ["Print", "Loops", "Boss", "Lists"],
     "100. ".repeat(8) + "010. ".repeat(4) + "110. ".repeat(6) + "1..0 0.01",
     """
@@ -721,11 +711,12 @@ test "one learner who passes something later doesn't take away a wall" with scen
       Wall: "Boss" was failed by 10 of 10 who passed "Loops".
       Plan: Review "Boss", which would be a wall.
       """,
+    options: "--plan plan.txt",
   )
 }
 
 test "a wall doesn't go by a bonus that only nine of its learners passed" with scenarios {
-  check_plan(
+  check_grid(
     ["Print", "Loops", "Bonus", "Boss"],
     "10.0 ".repeat(8) + "01.0 ".repeat(4) + "1110 ".repeat(9) + ".10. .10. .10. .01. .01.",
     """
@@ -741,55 +732,66 @@ test "a wall doesn't go by a bonus that only nine of its learners passed" with s
       Wall: "Boss" was failed by 13 of 13 who passed "Loops".
       Plan: Review "Boss", which would be a wall.
       """,
+    options: "--plan plan.txt",
   )
 }
 
 test "two learners who get ahead don't hide a step that a hundred showed" with scenarios {
   first = "10.... ".repeat(80) + "01.... ".repeat(20) + "110... 101... "
   second = "...10. ".repeat(12) + "...01. ".repeat(3) + "...110 ...101"
-  check_plan(["Print", "Loops", "Lists", "Draw", "Spin", "Maze"], first + second, """
-    119 learners, 6 exercises, 242 first attempts
-    Too little links these 2 groups to share a ruler. Don't compare numbers between them.
-    If first attempts decide who goes on, by a pass mark or by quitting, later exercises look too hard.
+  check_grid(
+    ["Print", "Loops", "Lists", "Draw", "Spin", "Maze"],
+    first + second,
+    """
+      119 learners, 6 exercises, 242 first attempts
+      Too little links these 2 groups to share a ruler. Don't compare numbers between them.
+      If first attempts decide who goes on, by a pass mark or by quitting, later exercises look too hard.
 
-    Group 1 of 2: 102 learners, 3 exercises
+      Group 1 of 2: 102 learners, 3 exercises
 
-    #  Exercise   Difficulty     Passed
-    1  Print     -1.01 ±1.02  82 of 102
-    2  Loops     +0.39 ±1.01  21 of 102
-    3  Lists     +0.61 ±1.97     1 of 2
+      #  Exercise   Difficulty     Passed
+      1  Print     -1.01 ±1.02  82 of 102
+      2  Loops     +0.39 ±1.01  21 of 102
+      3  Lists     +0.61 ±1.97     1 of 2
 
-    Gap: 1.40 logits between "Print" and "Loops", with 100 learners in it.
-    Steep step: "Loops" is 1.40 logits up from "Print".
-    Plan: Add 1 exercise just before "Loops", at about -0.31.
+      Gap: 1.40 logits between "Print" and "Loops", with 100 learners in it.
+      Steep step: "Loops" is 1.40 logits up from "Print".
+      Plan: Add 1 exercise just before "Loops", at about -0.31.
 
-    Group 2 of 2: 17 learners, 3 exercises
+      Group 2 of 2: 17 learners, 3 exercises
 
-    #  Exercise   Difficulty    Passed
-    4  Draw      -1.05 ±1.23  14 of 17
-    5  Spin      +0.42 ±1.12   4 of 17
-    6  Maze      +0.63 ±1.98    1 of 2
+      #  Exercise   Difficulty    Passed
+      4  Draw      -1.05 ±1.23  14 of 17
+      5  Spin      +0.42 ±1.12   4 of 17
+      6  Maze      +0.63 ±1.98    1 of 2
 
-    Gap: 1.47 logits between "Draw" and "Spin", with 15 learners in it. This could be chance.
-    Steep step: "Spin" is 1.47 logits up from "Draw". This could be chance.
-    Plan: No changes.
-    """)
+      Gap: 1.47 logits between "Draw" and "Spin", with 15 learners in it. This could be chance.
+      Steep step: "Spin" is 1.47 logits up from "Draw". This could be chance.
+      Plan: No changes.
+      """,
+    options: "--plan plan.txt",
+  )
 }
 
 test "a bonus that two learners tried doesn't keep an early exercise from moving" with scenarios {
-  check_plan(["Bonus", "Nested", "Loops"], ".01 ".repeat(80) + ".10 ".repeat(20) + "101 011", """
-    102 learners, 3 exercises, 206 first attempts
-    If first attempts decide who goes on, by a pass mark or by quitting, later exercises look too hard.
+  check_grid(
+    ["Bonus", "Nested", "Loops"],
+    ".01 ".repeat(80) + ".10 ".repeat(20) + "101 011",
+    """
+      102 learners, 3 exercises, 206 first attempts
+      If first attempts decide who goes on, by a pass mark or by quitting, later exercises look too hard.
 
-    #  Exercise   Difficulty     Passed
-    1  Bonus     +0.61 ±1.97     1 of 2
-    2  Nested    +0.39 ±1.01  21 of 102
-    3  Loops     -1.01 ±1.02  82 of 102
+      #  Exercise   Difficulty     Passed
+      1  Bonus     +0.61 ±1.97     1 of 2
+      2  Nested    +0.39 ±1.01  21 of 102
+      3  Loops     -1.01 ±1.02  82 of 102
 
-    Gap: 1.40 logits between "Loops" and "Nested", with 100 learners in it.
-    Too early: "Nested" is much harder than what follows it.
-    Plan: Move "Nested" to just after "Loops".
-    """)
+      Gap: 1.40 logits between "Loops" and "Nested", with 100 learners in it.
+      Too early: "Nested" is much harder than what follows it.
+      Plan: Move "Nested" to just after "Loops".
+      """,
+    options: "--plan plan.txt",
+  )
 }
 
 test "--since leaves out earlier rows by their moments, so a retired exercise needn't be listed"
