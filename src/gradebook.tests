@@ -10,6 +10,11 @@ test "columns are found by name, as a spreadsheet writes them" {
   expect book.attempts.map(attempt => attempt.passed) == [true, false]
 }
 
+test "the first header can only have a byte-order mark at the very start" {
+  header = each("\u{feff}\u{feff}learner,exercise,passed", "learner,\u{feff}exercise,passed")
+  expect read("{header}\na,x,1\n") fails Invalid { line: 1, mistake: :missing_column }
+}
+
 test "the separator is the header's, even if a cell has many lines with another" {
   code = "move(10);\n".repeat(30)
   expect results("learner,exercise,passed,code\na,x,1,\"{code}\"\n") == [true]

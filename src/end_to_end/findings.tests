@@ -28,6 +28,25 @@ test "--jump sets what counts as steep" with scenarios {
   })
 }
 
+test "what's too easy or too hard to place has no number, and needn't be a finding" with scenarios {
+  check_grid(
+    ["Hello", "Move", "Print", "Loops", "Boss"],
+    "11100 11010 11111 10000",
+    """
+      4 learners, 5 exercises, 20 first attempts
+
+      #  Exercise         Difficulty  Passed
+      1  Hello       everyone passed  4 of 4
+      2  Move      too easy to place  3 of 4
+      3  Print            0.00 ±1.41  2 of 4
+      4  Loops            0.00 ±1.41  2 of 4
+      5  Boss      too hard to place  1 of 4
+
+      No gaps, no steep steps, and nothing comes too early.
+      """,
+  )
+}
+
 test "two learners who get ahead don't hide a step that a hundred showed" with scenarios {
   first = "10.... ".repeat(80) + "01.... ".repeat(20) + "110... 101... "
   second = "...10. ".repeat(12) + "...01. ".repeat(3) + "...110 ...101"

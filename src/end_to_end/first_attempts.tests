@@ -16,6 +16,44 @@ test "a column of seconds taken can't make a quick retry count" with scenarios {
   })
 }
 
+test "a file is refused if its times and numbers disagree, and nothing is saved" with scenarios {
+  with_tool(() => {
+    write_file(
+      "in.csv",
+      "learner,exercise,passed,time,attempt\nk1,Print,0,300,1\nk1,Print,1,20,2\n",
+    )
+    expect run_command("in.csv --out chart.svg")
+      == refusal(1, "line 3: this is a first attempt by its time, but a retry by its number")
+    expect read_file("chart.svg") is none
+  })
+}
+
+test "an attempt numbered 1 counts unless the learner has one numbered 0" with scenarios {
+  check_course(
+    """
+        learner,exercise,passed,attempt
+        k1,Print,1,0
+        k1,Loops,1,1
+        k1,Loops,0,0
+        k2,Print,1,1
+        k2,Loops,0,0
+        k3,Print,0,0
+        k3,Print,1,1
+        k3,Loops,1,0
+        """,
+    "Print\nLoops\n",
+    """
+        3 learners, 2 exercises, 6 first attempts
+
+        #  Exercise   Difficulty  Passed
+        1  Print     -0.35 ±1.22  2 of 3
+        2  Loops     +0.35 ±1.22  1 of 3
+
+        No gaps, no steep steps, and nothing comes too early.
+        """,
+  )
+}
+
 test "retries whose first attempts aren't in the file are left out, with a caution" with scenarios {
   check_course(
     """

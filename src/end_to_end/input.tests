@@ -1,11 +1,42 @@
 // How the attempts and the course list are read, or refused.
-import server/scenarios { read_file, run_command, write_file }
-import ../main { refusal, two_exercises, with_tool }
+import server/scenarios { CommandResult, read_file, run_command, write_file }
+import ../main { csv_of_grid, refusal, two_exercises, with_tool }
 
 test "reads a file or standard input" with scenarios {
   with_tool(() => {
     expect run_command("in.csv").stdout.contains("8 first attempts")
     expect run_command("-", input: two_exercises) == run_command("in.csv")
+  })
+}
+
+test "a spreadsheet's export is read, with a column of code and every word for a result"
+    with scenarios {
+  code = "move(10,0),\n".repeat(30)
+  rows: List<Text> = [
+    "\u{feff}Passed; Exercise ;code;LEARNER",
+    "No;\"Loops; nested\";\"{code}\";k1",
+    "YES;Print;;k1",
+    "pass; Print ;;k2",
+    "FAIL;\"Loops; nested\";;k2",
+    "true;Print;;k3",
+    "false;\"Loops; nested\";; k3",
+    "failed;Print;;k4",
+    "passed;\"Loops; nested\";;k4",
+  ]
+  expected = """
+    4 learners, 2 exercises, 8 first attempts
+    The course's order was guessed from the learners' paths. To set it, use --course.
+
+    #  Exercise        Difficulty  Passed
+    1  Print          -0.55 ±1.15  3 of 4
+    2  Loops; nested  +0.55 ±1.15  1 of 4
+
+    Gap: 1.10 logits between "Print" and "Loops; nested", with 4 learners in it. This could be chance.
+    Steep step: "Loops; nested" is 1.10 logits up from "Print". This could be chance.
+    """
+  with_tool(() => {
+    expect run_command("- --out chart.svg", input: rows.join("\r\n") + "\r\n")
+      == CommandResult { exit_code: 0, stdout: "{expected}\n" }
   })
 }
 
@@ -39,5 +70,15 @@ test "--course sets the order, and has to list each exercise once" with scenario
     expect run_command("in.csv --course order") == refusal(1, "the course doesn't list \"Print\"")
     write_file("order", "Loops\nLoops\n")
     expect run_command("in.csv --course order") == refusal(1, "the course lists \"Loops\" twice")
+  })
+}
+
+test "a course list has to have each name in the same case, or nothing is saved" with scenarios {
+  with_tool(() => {
+    write_file("in.csv", csv_of_grid(["Print", "Loops"], "10 01"))
+    write_file("course.txt", "Print\nloops\n")
+    expect run_command("in.csv --course course.txt --out chart.svg")
+      == refusal(1, "the course doesn't list \"Loops\"")
+    expect read_file("chart.svg") is none
   })
 }

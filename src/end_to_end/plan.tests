@@ -1,6 +1,7 @@
 // The order that --plan saves, and its advice.
 import server/scenarios { read_file, run_command, write_file }
 import ../main { check_run, csv_of_grid, refusal, two_exercises, with_tool }
+import ../svg
 
 test "--plan saves the new order, with or without --out or --course" with scenarios {
   with_tool(() => {
@@ -224,6 +225,78 @@ test "what could be chance gets no advice" with scenarios {
         """,
     )
     expect read_file("plan.txt") == read_file("course.txt")
+  })
+}
+
+test "a cliff that could be chance, and a class with no ruler, change no plan" with scenarios {
+  with_tool(() => {
+    names = ["Print", "Loops", "Lists", "Sort", "Maze"]
+    write_file("in.csv", csv_of_grid(names, "10... 01... ..10. ..01. 110.. ....1"))
+    write_file("course.txt", "Print\nLoops\nLists\nSort\nMaze\n")
+    check_run(
+      "in.csv --course course.txt --out chart.svg --plan plan.txt",
+      """
+        6 learners, 5 exercises, 12 first attempts
+        Too little links these 3 groups to share a ruler. Don't compare numbers between them.
+        If first attempts decide who goes on, by a pass mark or by quitting, later exercises look too hard.
+
+        Group 1 of 3: 3 learners, 2 exercises
+
+        #  Exercise  Difficulty  Passed
+        1  Print     0.00 ±1.41  2 of 3
+        2  Loops     0.00 ±1.41  2 of 3
+
+        No gaps, no steep steps, and nothing comes too early.
+        Plan: No changes.
+
+        Group 2 of 3: 2 learners, 2 exercises
+
+        #  Exercise  Difficulty  Passed
+        3  Lists     0.00 ±1.41  1 of 3
+        4  Sort      0.00 ±1.41  1 of 2
+
+        Cliff: This ruler is above group 1's, by an amount that can't be measured: 1 learner passed there and failed here, and nobody did the reverse. This could be chance.
+        Plan: No changes.
+
+        Group 3 of 3: 1 learner, 1 exercise
+
+        #  Exercise       Difficulty  Passed
+        5  Maze      everyone passed  1 of 1
+
+        There's no ruler here. That takes learners who differ over which exercises they pass.
+        Plan: No changes.
+        """,
+    )
+    expect read_file("plan.txt") == read_file("course.txt")
+  })
+}
+
+test "a printed chart has the findings and the advice, and the plan is saved too" with scenarios {
+  with_tool(() => {
+    rows = "1010 ".repeat(16) + "1100 1100 1110 1000"
+    write_file("in.csv", csv_of_grid(["Hello", "Nested", "Loops", "Boss"], rows))
+    write_file("course.txt", "Hello\nNested\nLoops\nBoss\n")
+    outcome = run_command("in.csv --course course.txt --plan plan.txt")
+    expect outcome.exit_code == 0 and read_file("plan.txt") == "Hello\nLoops\nNested\nBoss\n"
+    for line in [
+      `2.08 logits between "Loops" and "Nested", with 18 learners in it.`,
+      `"Nested" is much harder than what follows it.`,
+      `"Boss" was failed by 17 of 17 who passed "Loops".`,
+      `Plan: Move "Nested" to just after "Loops".`,
+      `Plan: Add 2 exercises just before "Nested", at about -0.35, +0.34.`,
+      `Plan: Review "Boss", which would be a wall.`,
+    ] {
+      expect svg.with_plain_quotes(outcome.stdout).contains(">{line}<")
+    }
+  })
+}
+
+test "--keep is refused without --plan, and nothing is saved" with scenarios {
+  with_tool(() => {
+    write_file("in.csv", csv_of_grid(["Print", "Loops"], "10 01"))
+    expect run_command("in.csv --out chart.svg --keep Loops")
+      == refusal(2, "--keep needs --plan (see --help)")
+    expect read_file("chart.svg") is none
   })
 }
 

@@ -1,6 +1,6 @@
 // Where the chart goes, and which files are never replaced.
 import server/scenarios { read_file, run_command, write_file }
-import ../main { refusal, with_tool }
+import ../main { refusal, two_exercises, with_tool }
 import ../samples { csv_of, random_rows }
 
 test "the chart is printed, or saved with --out" with scenarios {
@@ -39,5 +39,19 @@ test "however the attempts arrive, --out replaces any file but an input" (seed: 
     for (name, text) in files {
       expect (read_file(name) != text) == (is_allowed and name == out)
     }
+  })
+}
+
+test "--out is refused before --plan, whichever input each is" with scenarios {
+  (arguments, option) = each(
+    ("- --course order --out in.csv --plan order", "--out"),
+    ("- --course order --out order --plan in.csv", "--out"),
+    ("- --course order --out ./order --plan order", "--out"),
+    ("- --course order --out c.svg --plan order", "--plan"),
+  )
+  with_tool(() => {
+    write_file("order", "Print\nLoops\n")
+    expect run_command(arguments, input: two_exercises)
+      == refusal(1, "{option} is one of the inputs")
   })
 }
