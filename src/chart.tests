@@ -1,7 +1,8 @@
 import ./gradebook { Gradebook }
 import ./panels { Logits }
 import ./samples {
-  course_of, csv_of, grid, random_course, random_panel, random_rows, random_school, random_syllabus,
+  course_of, csv_of, grid, random_course_with_walls, random_panel, random_rows,
+  random_classes_with_cliffs, random_course_to_plan,
 }
 
 fn chart_of(book: Gradebook) -> Text {
@@ -90,7 +91,7 @@ test "a cliff is reported under the harder ruler" {
 }
 
 test "each exercise is drawn under its own group's heading" (seed: u32) {
-  book = random_school(seed)
+  book = random_classes_with_cliffs(seed)
   all = panels.of(book, course.guess(book))
   words = words_in(chart_of(book))
   for at, section in words.replace("|Group ", "|\n").lines().last_items(all.size) {
@@ -237,7 +238,7 @@ test "each finding is highlighted in its place, and nothing else is" (seed: u32)
 }
 
 test "each wall is tagged beside its name, with no difficulty, and nothing else is" (seed: u32) {
-  book = random_course(seed)
+  book = random_course_with_walls(seed)
   for panel in panels.of(book, course.guess(book)) + [random_panel(seed)] {
     walls = findings.of(panel, 1).walls
     shapes = shapes_of(panel, 1)
@@ -302,7 +303,7 @@ fn planned_shapes(panel: Panel, jump: Jump, planned: Plan) -> List<Shape> {
 }
 
 test "each group's advice is under its own heading, and untried names are nowhere" (seed: u32) {
-  (book, order) = random_syllabus(seed)
+  (book, order) = random_course_to_plan(seed)
   all = panels.of(book, order)
   plans = all.map(panel => plan.of(panel, 1, Set()))
   picture = draw(all, order, book.doubts, 1, plans)

@@ -1,7 +1,7 @@
 import random
 import ./course
 import ./gradebook
-import ./samples { course_of, grid, outcomes, random_rows, random_school }
+import ./samples { course_of, grid, outcomes, random_rows, random_classes_with_cliffs }
 
 fn early_in(difficulties: [Logits]) -> List<Size> {
   of(course_of(difficulties), 1).too_early.keys()
@@ -101,7 +101,7 @@ test "beyond the top, the evidence is who failed it and passed something later" 
     for twin in 0..=2 * row.learner { text += "{row.learner}-{twin},{row.exercise},{row.passed}\n" }
   }
 
-  book = each(gradebook.read(text), random_school(seed))
+  book = each(gradebook.read(text), random_classes_with_cliffs(seed))
   for panel in panels.of(book, course.guess(book)) {
     for shown in panel.exercises.filter(exercise => exercise.beyond() == :top) {
       later = panel.exercises

@@ -1,4 +1,4 @@
-import ./samples { csv_of, grid, random_rows, random_school }
+import ./samples { csv_of, grid, random_rows, random_classes_with_cliffs }
 
 fn exercises_by_group(rows: Str) -> List<List<Size>> {
   split(grid(rows)).map(group => group.exercises)
@@ -37,7 +37,7 @@ fn leads_to(attempts: [Attempt], from: Size, to: Size) -> Bool {
 }
 
 test "exercises share a core just when chains of learners lead both ways" (seed: u32) {
-  book = each(gradebook.read(csv_of(random_rows(seed))), random_school(seed))
+  book = each(gradebook.read(csv_of(random_rows(seed))), random_classes_with_cliffs(seed))
   groups = split(book)
   for a in 0..book.exercises.size {
     for b in 0..=a {

@@ -1,5 +1,5 @@
 import random
-import ./samples { csv_of, grid, random_course, random_rows, random_school }
+import ./samples { csv_of, grid, random_course_with_walls, random_rows, random_classes_with_cliffs }
 
 fn panels_of(book: Gradebook) -> List<Panel> { of(book, course.guess(book)) }
 
@@ -102,7 +102,7 @@ fn chances_given(score: Int, difficulties: [F64]) -> List<F64> {
 const rounding = 0.0026
 
 test "the difficulties and skills that are shown predict the passes that were seen" (seed: u32) {
-  book = random_school(seed)
+  book = random_classes_with_cliffs(seed)
   for panel in panels_of(book) {
     var misses = Map<Size, List<F64>>(), skills = List<F64>()
     for learner in everyone_in(book).filter(learner => has_skill(panel, book, learner)) {
@@ -128,12 +128,12 @@ test "the difficulties and skills that are shown predict the passes that were se
 }
 
 test "each learner is counted once" (seed: u32) {
-  book = random_school(seed)
+  book = random_classes_with_cliffs(seed)
   expect panels_of(book).sum(panel => panel.learners.count()) == book.learner_count
 }
 
 test "a cliff counts everyone who passed on one ruler and failed on another" (seed: u32) {
-  book = random_school(seed)
+  book = random_classes_with_cliffs(seed)
   all = panels_of(book)
   for at, panel in all {
     var cliffs = List<Cliff>()
@@ -154,7 +154,7 @@ test "a cliff counts everyone who passed on one ruler and failed on another" (se
 test "an exercise off the scale goes with most of its learners, at the end they give it" (
   seed: u32,
 ) {
-  book = random_school(seed)
+  book = random_classes_with_cliffs(seed)
   all = panels_of(book)
   for at, panel in all {
     for shown in panel.exercises.filter(exercise => exercise.measure() is none) {
@@ -176,7 +176,7 @@ test "only learners with a skill decide which ruler an exercise is shown with" {
 }
 
 test "a reordered panel has what a new fit to a course in that order would" (seed: u32) {
-  book = each(random_course(seed), random_school(seed))
+  book = each(random_course_with_walls(seed), random_classes_with_cliffs(seed))
   var rng = random.new(seed)
   for panel in panels_of(book) {
     var order = copy panel.exercises

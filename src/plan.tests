@@ -1,5 +1,5 @@
 import random
-import ./samples { course_of, random_panel, random_syllabus }
+import ./samples { course_of, random_panel, random_course_to_plan }
 
 fn new_order(difficulties: [Logits], keep: [Text] = [], margin: Logits = 0.2) -> Text {
   panel = course_of(difficulties, margin)
@@ -22,7 +22,7 @@ test "what's kept, or could be chance, stays and doesn't end a search" {
   expect new_order([2, -2, -2, -2, 2, 1, 1, 1], margin: 0.5) == "BCDEFGHA"
 }
 
-// The ticket's words, followed by hand on the list of names.
+// A slow model of the rule for moves in NOTES.md, which moves one name at a time in the list.
 fn move_by_hand(edit list: List<Text>, panel: Panel, jump: Jump, kept: Set<Text>) {
   early = findings.of(panel, jump).too_early
   ruler = panel.exercises.filter(exercise => exercise.measure() is not none)
@@ -74,14 +74,14 @@ fn check_order(all: [Panel], order: Course, jump: Jump, kept: Set<Text>) {
   }
 }
 
-test "a crowded ruler is reordered as the ticket says" (seed: u32) {
+test "a crowded ruler gets the order that moving by hand gives" (seed: u32) {
   list = List.filled_by(31, at => "Task {at}\nVideo {at}\n").join("")
   order = course.from_list([], list)
   check_order([random_panel(seed)], order, each(0.01, 1), some_of(order.names, seed))
 }
 
-test "a course of several groups is reordered as the ticket says" (seed: u32) {
-  (book, order) = random_syllabus(seed)
+test "a course of several groups gets the order that moving by hand gives" (seed: u32) {
+  (book, order) = random_course_to_plan(seed)
   check_order(panels.of(book, order), order, each(0.3, 1), some_of(order.names, seed))
 }
 

@@ -1,8 +1,8 @@
 import ./attempts { Attempt }
 import ./gradebook { Gradebook }
 import ./samples {
-  csv_of, grid, random_course, random_course_with_extras, random_panel, random_rows, random_school,
-  random_syllabus,
+  csv_of, grid, random_course_with_walls, random_course_with_extras, random_panel, random_rows,
+  random_classes_with_cliffs, random_course_to_plan,
 }
 
 // Whether a line has this start and this part, and says that it could be chance just if it could.
@@ -95,7 +95,7 @@ fn tries_by_passers(shown: Exercise, other: Exercise, book: Gradebook) -> List<A
   book.attempts.filter(attempt => attempt.exercise == shown.number and ready.has(attempt.learner))
 }
 
-// The line for this exercise if it's a wall, worked out from the attempts in the ticket's words.
+// A slow model of README.md's rule for walls. It gives this exercise's line, if it's a wall.
 fn wall_line(shown: Exercise, panel: Panel, book: Gradebook, jump: Jump) -> Text? {
   early = findings.of(panel, jump).too_early
   if not ["everyone failed", "too hard to place", "can't be placed"].has(place(shown)) {
@@ -122,7 +122,11 @@ fn wall_line(shown: Exercise, panel: Panel, book: Gradebook, jump: Jump) -> Text
 }
 
 test "each group's findings end with its walls, and nothing else is called one" (seed: u32) {
-  book = each(random_course(seed), random_course_with_extras(seed), random_school(seed))
+  book = each(
+    random_course_with_walls(seed),
+    random_course_with_extras(seed),
+    random_classes_with_cliffs(seed),
+  )
   jump: Jump = each(0.3, 1)
   order = course.from_list(book.exercises, book.exercises.sorted().join("\n"))
   all = panels.of(book, order)
@@ -183,7 +187,7 @@ test "a wall that a mover goes past is reviewed as too early" {
   expect report.contains("Plan: Review \"C\", which would come too early.")
 }
 
-// The advice for a group in the ticket's words, from the report of a new fit to the saved list.
+// A slow model of the rules for advice in NOTES.md. It goes by a new fit to the saved list.
 fn advice_by_hand(panel: Panel, refitted: Panel, jump: Jump, kept: Set<Text>) -> List<Text> {
   var lines = List<Text>()
   early = findings.of(panel, jump).too_early
@@ -229,7 +233,7 @@ fn advice_by_hand(panel: Panel, refitted: Panel, jump: Jump, kept: Set<Text>) ->
 test "each group ends with the advice that its saved order calls for, and nothing else changes" (
   seed: u32,
 ) {
-  (book, order) = random_syllabus(seed)
+  (book, order) = random_course_to_plan(seed)
   jump: Jump = each(0.3, 1)
   kept = Set.of(["Task {seed % 14}"])
   all = panels.of(book, order)

@@ -43,7 +43,7 @@ pub fn random_rows(seed: u32) -> List<Row> {
 
 // Two or three classes with three exercises each. A learner now and then tries another class's, and
 // most try one of two more, so there are often several rulers, cliffs and exercises beyond them.
-pub fn random_school(seed: u32) -> Gradebook {
+pub fn random_classes_with_cliffs(seed: u32) -> Gradebook {
   var rng = random.new(seed), text = "learner,exercise,passed\n"
   classes = 2 + rng.below(2)
   for learner in 0..=rng.below(24) {
@@ -105,7 +105,7 @@ pub fn random_panel(seed: u32) -> Panel {
 
 // A course of eight exercises, in the order of their numbers. Some are skipped, some are failed by
 // most or all, and some are only open to those who have failed nothing yet.
-pub fn random_course(seed: u32) -> Gradebook {
+pub fn random_course_with_walls(seed: u32) -> Gradebook {
   var rng = random.new(seed), text = "learner,exercise,passed\n"
   chances = List.filled_by(8, at => [0.9, 0.7, 0.7, 0.2, 0.0][rng.below(min(2 + at, 5))])
   are_locked = List.filled_by(8, at => rng.chance(0.1 * F64(at)))
@@ -156,7 +156,7 @@ pub fn course_of(difficulties: [Logits], margin: Logits = 0.2) -> Panel {
 
 // Two classes whose bumpy courses are shuffled together, with names that nobody tried. Some
 // exercises are failed by all, and some learners pass in one class and then fail in the other.
-pub fn random_syllabus(seed: u32) -> (Gradebook, Course) {
+pub fn random_course_to_plan(seed: u32) -> (Gradebook, Course) {
   var rng = random.new(seed), text = "learner,exercise,passed\n", list = ""
   chances = List.filled_by(14, _ => [0.9, 0.9, 0.8, 0.5, 0.15, 0.1, 0.0][rng.below(7)])
   classes = List.filled_by(14, at => Int(at > 0 and rng.chance(0.3)))
