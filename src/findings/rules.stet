@@ -1,0 +1,251 @@
+// The rules that the findings are proved to follow. None of this runs. It repeats the code's
+// numbers and tests on purpose, so that one slip can't change both a rule and the code that it
+// checks.
+part of findings
+
+// ---- Chance and climbs ----
+
+// Whether the difference is more than both margins together, or than its own margin.
+spec fn is_beyond_chance(easier: Measure, harder: Measure) -> Bool {
+  difference = harder.difficulty - easier.difficulty
+  difference > easier.margin + harder.margin
+    or (harder.difference_margins.value.get(easier.index) is some(own) and difference > own)
+}
+
+// Whether its ends are on the panel's ruler, and all else in it agrees with them.
+spec fn Climb.is_true_to(self, panel: Panel) -> Bool {
+  panel.exercises.has(@from)
+    and panel.exercises.has(@to)
+    and @from.place is :on_scale(easier)
+    and @to.place is :on_scale(harder)
+    and @low == easier.difficulty
+    and @high == harder.difficulty
+    and @learners == panel.learners.skills.count(skill => @low < skill < @high)
+    and (@confidence is :sure) == is_beyond_chance(easier, harder)
+}
+
+spec fn measures_of(exercises: [Exercise]) -> [Measure] {
+  exercises.filter_map(exercise => if exercise.place is :on_scale(measure) {
+    some(measure)
+  } else {
+    none
+  })
+}
+
+// ---- Gaps ----
+
+spec fn is_gap(low: Logits, high: Logits, difficulties: [Logits], jump: Jump) -> Bool {
+  high - low >= jump and every other in difficulties { other <= low or other >= high }
+}
+
+// Whether these are the gaps on the panel's ruler, each once.
+spec fn are_gaps_of(found: [Climb], panel: Panel, jump: Jump) -> Bool {
+  difficulties = measures_of(panel.exercises).map(measure => measure.difficulty)
+  found.all_distinct(gap => (gap.low, gap.high))
+    and (every gap in found {
+      gap.is_true_to(panel) and is_gap(gap.low, gap.high, difficulties, jump)
+    })
+    and every low in difficulties {
+      every high in difficulties {
+        if is_gap(low, high, difficulties, jump) {
+          any gap in found { gap.low == low and gap.high == high }
+        }
+      }
+    }
+}
+
+// ---- Early exercises ----
+
+// An exercise comes too early if it's a jump harder than most of the next five. Asking for most
+// keeps one easy breather from making all that came before it look early. One that's beyond the top
+// counts as harder than them all, if someone who failed it passed a later one. Its fails alone
+// may only show who tried it.
+spec fn is_early(exercise: Exercise, later: [Measure], jump: Jump) -> Bool {
+  next = later[..min(later.size, 5)]
+  match exercise.place {
+    :on_scale(measure) =>
+      2 * next.count(other => measure.difficulty - other.difficulty >= jump) > next.size
+    :everyone_failed | :unmeasured(:top) => later.size > 0 and exercise.passed_later > 0
+    :everyone_passed | :unmeasured(_) => false
+  }
+}
+
+// It could be chance, unless most of those differences are beyond chance too, or ten learners or
+// more failed one beyond the top and passed a later one.
+spec fn is_surely_early(exercise: Exercise, later: [Measure], jump: Jump) -> Bool {
+  next = later[..min(later.size, 5)]
+  :on_scale(measure) =
+    exercise.place else return is_early(exercise, later, jump) and exercise.passed_later >= 10
+  2 * next.count(
+    other => measure.difficulty - other.difficulty >= jump and is_beyond_chance(other, measure)
+  ) > next.size
+}
+
+// Whether it has just the exercises that come too early, going by what follows each on its ruler.
+spec fn are_early_in(found: Map<Size, Confidence>, panel: Panel, jump: Jump) -> Bool {
+  (every position, _ in found {
+    any exercise in panel.exercises { exercise.position == position }
+  }) and every at in 0..panel.exercises.size { has_verdict(found, panel, at, jump) }
+}
+
+spec fn has_verdict(found: Map<Size, Confidence>, panel: Panel, at: Int, jump: Jump) -> Bool {
+  exercise = panel.exercises.get(at) else return false
+  later = measures_of(panel.exercises[at + 1..])
+  found.has(exercise.position) == is_early(exercise, later, jump)
+    and (found.get(exercise.position) == :sure) == is_surely_early(exercise, later, jump)
+}
+
+// ---- Steep steps ----
+
+// How far an exercise takes the course. One that's off the scale, or too early, doesn't count.
+spec fn level_of(exercise: Exercise, early: Map<Size, Confidence>) -> Logits? {
+  if exercise.place is :on_scale(measure) and not early.has(exercise.position) {
+    measure.difficulty
+  } else {
+    none
+  }
+}
+
+// Whether it's the hardest of these that count. Of two that tie, it's the later.
+spec fn is_hardest(hardest: Exercise, exercises: [Exercise], early: Map<Size, Confidence>) -> Bool {
+  exercises.has(hardest) and level_of(hardest, early) is some(top) and every other in exercises {
+    if level_of(other, early) is some(level) {
+      level < top or (level == top and other.position <= hardest.position)
+    }
+  }
+}
+
+// Whether the exercise at `at` is a jump above all that count before it, and there are some.
+spec fn is_steep(panel: Panel, at: Int, early: Map<Size, Confidence>, jump: Jump) -> Bool {
+  panel.exercises.get(at)?.place is some(:on_scale(measure))
+    and (any earlier in panel.exercises[..at] { level_of(earlier, early) is not none })
+    and every earlier in panel.exercises[..at] {
+      if level_of(earlier, early) is some(level) { measure.difficulty - level >= jump }
+    }
+}
+
+// Whether these are the steep steps up to the first `count` exercises, each once.
+spec fn are_steep_steps(
+  found: [Climb],
+  panel: Panel,
+  count: Int,
+  early: Map<Size, Confidence>,
+  jump: Jump,
+) -> Bool {
+  count <= panel.exercises.size
+    and found.all_distinct(step => step.to.position)
+    and (every step in found {
+      step.is_true_to(panel) and any at in 0..count {
+        step.to == panel.exercises[at]
+          and is_steep(panel, at, early, jump)
+          and is_hardest(step.from, panel.exercises[..at], early)
+      }
+    })
+    and every at in 0..count {
+      if is_steep(panel, at, early, jump) {
+        any step in found { step.to == panel.exercises[at] }
+      }
+    }
+}
+
+// ---- Walls ----
+
+// The attempts at an exercise by those who passed another.
+spec fn tries_after(exercise: Exercise, other: Exercise) -> [Outcome] {
+  exercise.outcomes.value.filter(outcome => other.outcomes.value.has(Outcome {
+    learner: outcome.learner,
+    passed: true,
+  }))
+}
+
+spec fn failures_after(exercise: Exercise, other: Exercise) -> Int {
+  tries_after(exercise, other).count(outcome => not outcome.passed)
+}
+
+// Whether `footing` is what the exercise would go by as a wall: the hardest earlier one that ten of
+// its learners passed, or if there's none, the hardest of all.
+spec fn is_footing(
+  footing: Exercise,
+  exercise: Exercise,
+  earlier: [Exercise],
+  early: Map<Size, Confidence>,
+) -> Bool {
+  passed_by_ten =
+    earlier.filter(other => other.passes >= 10 and tries_after(exercise, other).size >= 10)
+  if (any other in passed_by_ten { level_of(other, early) is not none }) {
+    is_hardest(footing, passed_by_ten, early)
+  } else {
+    is_hardest(footing, earlier, early)
+  }
+}
+
+// Whether it has no difficulty, and was failed by three in four of those who passed the other.
+spec fn stops_most(exercise: Exercise, other: Exercise) -> Bool {
+  tries = tries_after(exercise, other).size
+  exercise.place is :everyone_failed | :unmeasured(:top) | :unmeasured(:unknown)
+    and tries > 0
+    and 4 * failures_after(exercise, other) >= 3 * tries
+}
+
+// Whether it's a wall, going by `footing`. One that looks too early is only a wall if that could be
+// chance, and the wall couldn't.
+spec fn is_wall(exercise: Exercise, footing: Exercise, early: Map<Size, Confidence>) -> Bool {
+  stops_most(exercise, footing) and match early.get(exercise.position) {
+    none => true
+    some(:tentative) => failures_after(exercise, footing) >= 10
+    some(:sure) => false
+  }
+}
+
+spec fn Wall.has_counts_of(self, exercise: Exercise) -> Bool {
+  @tries == tries_after(exercise, @after).size and @failures == failures_after(exercise, @after)
+}
+
+// Whether the exercise at `at` is among `found` just if it's a wall, and with the right counts.
+spec fn has_wall_verdict(
+  found: Map<Size, Wall>,
+  panel: Panel,
+  at: Int,
+  early: Map<Size, Confidence>,
+) -> Bool {
+  exercise = panel.exercises.get(at) else return false
+  earlier = panel.exercises[..at]
+  match found.get(exercise.position) {
+    some(wall) => is_footing(wall.after, exercise, earlier, early)
+      and is_wall(exercise, wall.after, early)
+      and wall.has_counts_of(exercise)
+    none => every other in earlier {
+      not (is_footing(other, exercise, earlier, early) and is_wall(exercise, other, early))
+    }
+  }
+}
+
+// Whether it has just the walls among the first `count` exercises.
+spec fn are_walls(
+  found: Map<Size, Wall>,
+  panel: Panel,
+  count: Int,
+  early: Map<Size, Confidence>,
+) -> Bool {
+  count <= panel.exercises.size
+    and (every position, _ in found {
+      any at in 0..count { panel.exercises[at].position == position }
+    })
+    and every at in 0..count { has_wall_verdict(found, panel, at, early) }
+}
+
+// Whether these are the panel's exercises that count, easiest first, and then in the course's
+// order.
+spec fn is_ladder(rungs: [Rung], panel: Panel, early: Map<Size, Confidence>) -> Bool {
+  (every rung in rungs {
+    panel.exercises.has(rung.exercise) and level_of(rung.exercise, early) == rung.level
+  })
+    and (every exercise in panel.exercises {
+      level_of(exercise, early) is none or any rung in rungs { rung.exercise == exercise }
+    })
+    and every at, rung in rungs {
+      every below in 0..at {
+        (rungs[below].level, rungs[below].exercise.position) <= (rung.level, rung.exercise.position)
+      }
+    }
+}
