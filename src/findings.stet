@@ -88,7 +88,7 @@ pub fn of(panel: Panel, jump: Jump) -> Findings {
     every other in panel.exercises[..at] {
       if is_footing(other, exercise, panel.exercises[..at], looks_early)
           and stops_most(exercise, other)
-          and failures_after(exercise, other) >= 10 {
+          and failures_by_passers(exercise, other) >= 10 {
         result.too_early.get(exercise.position) == :sure
           or (result.walls.get(exercise.position) is some(wall) and wall.failures >= 10)
       }

@@ -141,7 +141,7 @@ pub fn remarks(panel: Panel, found: Findings) -> List<Remark> {
   for exercise in panel.exercises {
     wall = found.walls.get(exercise.position) else continue
     share = "{wall.failures.with_commas()} of {wall.tries.with_commas()}"
-    text = "{quoted(exercise.name)} was failed by {share} who passed {quoted(wall.after.name)}"
+    text = "{quoted(exercise.name)} was failed by {share} who passed {quoted(wall.footing.name)}"
     all.push(remark(:wall, text, wall.confidence()))
   }
 

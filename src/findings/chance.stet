@@ -1,7 +1,12 @@
 // Whether chance could explain a finding.
 part of findings
 
-// Between equally hard exercises, ten results all go a given way about once in 1,000 times.
+// How many fails rule out chance when there's no difficulty to go by, as for a cliff, a wall or an
+// early exercise beyond the top. Between equally hard exercises, ten results all go a given way
+// about once in 1,000 times.
+//
+// It's also how many of a wall's learners should have passed its footing, since fewer could never
+// show the wall beyond chance.
 const sure_fails = 10
 
 // A finding is tentative if chance could explain it.

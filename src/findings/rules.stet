@@ -151,19 +151,23 @@ spec fn are_steep_steps(
 // ---- Walls ----
 
 // The attempts at an exercise by those who passed another.
-spec fn tries_after(exercise: Exercise, other: Exercise) -> [Outcome] {
+spec fn tries_by_passers(exercise: Exercise, other: Exercise) -> [Outcome] {
   exercise.outcomes.value.filter(outcome => other.outcomes.value.has(Outcome {
     learner: outcome.learner,
     passed: true,
   }))
 }
 
-spec fn failures_after(exercise: Exercise, other: Exercise) -> Int {
-  tries_after(exercise, other).count(outcome => not outcome.passed)
+spec fn failures_by_passers(exercise: Exercise, other: Exercise) -> Int {
+  tries_by_passers(exercise, other).count(outcome => not outcome.passed)
 }
 
 // Whether `footing` is what the exercise would go by as a wall: the hardest earlier one that ten of
 // its learners passed, or if there's none, the hardest of all.
+//
+// `other.passes >= 10` adds nothing to the rule, since those ten learners each passed it. The code
+// tests that total first, for speed, and Exercise has no claim that would show the prover that the
+// test changes nothing.
 spec fn is_footing(
   footing: Exercise,
   exercise: Exercise,
@@ -171,7 +175,7 @@ spec fn is_footing(
   early: Map<Size, Confidence>,
 ) -> Bool {
   passed_by_ten =
-    earlier.filter(other => other.passes >= 10 and tries_after(exercise, other).size >= 10)
+    earlier.filter(other => other.passes >= 10 and tries_by_passers(exercise, other).size >= 10)
   if (any other in passed_by_ten { level_of(other, early) is not none }) {
     is_hardest(footing, passed_by_ten, early)
   } else {
@@ -181,10 +185,10 @@ spec fn is_footing(
 
 // Whether it has no difficulty, and was failed by three in four of those who passed the other.
 spec fn stops_most(exercise: Exercise, other: Exercise) -> Bool {
-  tries = tries_after(exercise, other).size
+  tries = tries_by_passers(exercise, other).size
   exercise.place is :everyone_failed | :unmeasured(:top) | :unmeasured(:unknown)
     and tries > 0
-    and 4 * failures_after(exercise, other) >= 3 * tries
+    and 4 * failures_by_passers(exercise, other) >= 3 * tries
 }
 
 // Whether it's a wall, going by `footing`. One that looks too early is only a wall if that could be
@@ -192,13 +196,14 @@ spec fn stops_most(exercise: Exercise, other: Exercise) -> Bool {
 spec fn is_wall(exercise: Exercise, footing: Exercise, early: Map<Size, Confidence>) -> Bool {
   stops_most(exercise, footing) and match early.get(exercise.position) {
     none => true
-    some(:tentative) => failures_after(exercise, footing) >= 10
+    some(:tentative) => failures_by_passers(exercise, footing) >= 10
     some(:sure) => false
   }
 }
 
 spec fn Wall.has_counts_of(self, exercise: Exercise) -> Bool {
-  @tries == tries_after(exercise, @after).size and @failures == failures_after(exercise, @after)
+  @tries == tries_by_passers(exercise, @footing).size
+    and @failures == failures_by_passers(exercise, @footing)
 }
 
 // Whether the exercise at `at` is among `found` just if it's a wall, and with the right counts.
@@ -211,8 +216,8 @@ spec fn has_wall_verdict(
   exercise = panel.exercises.get(at) else return false
   earlier = panel.exercises[..at]
   match found.get(exercise.position) {
-    some(wall) => is_footing(wall.after, exercise, earlier, early)
-      and is_wall(exercise, wall.after, early)
+    some(wall) => is_footing(wall.footing, exercise, earlier, early)
+      and is_wall(exercise, wall.footing, early)
       and wall.has_counts_of(exercise)
     none => every other in earlier {
       not (is_footing(other, exercise, earlier, early) and is_wall(exercise, other, early))
@@ -236,16 +241,21 @@ spec fn are_walls(
 
 // Whether these are the panel's exercises that count, easiest first, and then in the course's
 // order.
-spec fn is_ladder(rungs: [Rung], panel: Panel, early: Map<Size, Confidence>) -> Bool {
-  (every rung in rungs {
-    panel.exercises.has(rung.exercise) and level_of(rung.exercise, early) == rung.level
+spec fn are_possible_footings(
+  footings: [Footing],
+  panel: Panel,
+  early: Map<Size, Confidence>,
+) -> Bool {
+  (every footing in footings {
+    panel.exercises.has(footing.exercise) and level_of(footing.exercise, early) == footing.level
   })
     and (every exercise in panel.exercises {
-      level_of(exercise, early) is none or any rung in rungs { rung.exercise == exercise }
+      level_of(exercise, early) is none or any footing in footings { footing.exercise == exercise }
     })
-    and every at, rung in rungs {
+    and every at, footing in footings {
       every below in 0..at {
-        (rungs[below].level, rungs[below].exercise.position) <= (rung.level, rung.exercise.position)
+        (footings[below].level, footings[below].exercise.position)
+          <= (footing.level, footing.exercise.position)
       }
     }
 }

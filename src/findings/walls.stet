@@ -1,92 +1,98 @@
 // Finds the exercises that have no difficulty, and stop most of those who were ready for them.
 part of findings
 
-// An exercise with no difficulty that stops most of those who passed an earlier one, `after`.
-// `tries` and `failures` count only those learners.
-pub data Wall { after: Exercise, tries: Size, failures: Size }
+// A wall's footing is the earlier exercise that it goes by. Those who passed that were ready for
+// the wall, and `tries` and `failures` count only them.
+pub data Wall { footing: Exercise, tries: Size, failures: Size }
 
+// Nobody passed the wall and failed its footing, or the wall would be on the ruler too.
 pub fn Wall.confidence(self) -> Confidence {
   claim (result is :tentative) == (@failures < 10)
 
-  if @failures >= sure_fails { :sure } else { :tentative }
+  when_one_way(@failures)
 }
 
-// An exercise that a wall may go by, with the learners who passed it.
-type Rung { exercise: Exercise, level: Logits, passers: Set<Size> }
+// An exercise that may be a wall's footing, with the learners who passed it.
+type Footing { exercise: Exercise, level: Logits, passers: Set<Size> }
   claim every learner: Size {
     @passers.has(learner) == @exercise.outcomes.value.has(Outcome { learner, passed: true })
   }
 
-fn Rung.new(exercise: Exercise, level: Logits) -> Rung {
+fn Footing.new(exercise: Exercise, level: Logits) -> Footing {
   claim result.exercise == exercise and result.level == level
 
   passes = exercise.outcomes.value.filter(outcome => outcome.passed)
-  Rung { exercise, level, passers: Set.of(passes.map(outcome => outcome.learner)) }
+  Footing { exercise, level, passers: Set.of(passes.map(outcome => outcome.learner)) }
 }
 
-fn Rung.tries_at(self, later: Exercise) -> List<Outcome> {
-  claim result == tries_after(later, @exercise)
+fn Footing.tries_at(self, later: Exercise) -> List<Outcome> {
+  claim result == tries_by_passers(later, @exercise)
 
   later.outcomes.value.filter(outcome => @passers.has(outcome.learner))
 }
 
 // Whether enough of its passers tried the later one to show a wall beyond chance. Looking at its
 // total first saves counting for each exercise that few tried.
-fn Rung.has_enough_at(self, later: Exercise) -> Bool {
+fn Footing.has_enough_at(self, later: Exercise) -> Bool {
   @exercise.passes >= sure_fails and @tries_at(later).size >= sure_fails
 }
 
-fn ladder_of(panel: Panel, early: Map<Size, Confidence>) -> List<Rung> {
-  claim is_ladder(result, panel, early)
+fn possible_footings(panel: Panel, early: Map<Size, Confidence>) -> List<Footing> {
+  claim are_possible_footings(result, panel, early)
 
-  var rungs = List<Rung>()
+  var footings = List<Footing>()
   for at, exercise in panel.exercises {
     invariant every done in panel.exercises[..at] {
-      level_of(done, early) is none or any rung in rungs { rung.exercise == done }
+      level_of(done, early) is none or any footing in footings { footing.exercise == done }
     }
 
     if exercise.measure() is some(measure) and not early.has(exercise.position) {
-      rungs.push(Rung(exercise, measure.difficulty))
+      footings.push(Footing(exercise, measure.difficulty))
     }
   }
 
-  rungs.sort_by(rung => (rung.level, rung.exercise.position))
-  rungs
+  footings.sort_by(footing => (footing.level, footing.exercise.position))
+  footings
 }
 
-// Finds the rung that the exercise at `at` would go by as a wall.
-fn find_footing(panel: Panel, at: Size, ladder: [Rung], early: Map<Size, Confidence>) -> Size? {
-  proved require at < panel.exercises.size and is_ladder(ladder, panel, early)
+// Finds which of `footings` the exercise at `at` would go by as a wall.
+fn find_footing(
+  panel: Panel,
+  at: Size,
+  footings: [Footing],
+  early: Map<Size, Confidence>,
+) -> Size? {
+  proved require at < panel.exercises.size and are_possible_footings(footings, panel, early)
   spec earlier = panel.exercises[..at]
   claim if result is some(found) {
-    is_footing(ladder[found].exercise, panel.exercises[at], earlier, early)
+    is_footing(footings[found].exercise, panel.exercises[at], earlier, early)
   }
 
   claim every other in earlier {
     if is_footing(other, panel.exercises[at], earlier, early) {
-      result is some(found) and ladder[found].exercise == other
+      result is some(found) and footings[found].exercise == other
     }
   }
 
   exercise = panel.exercises[at]
-  ladder.find_last_where(
-    rung => rung.exercise.position < exercise.position and rung.has_enough_at(exercise)
-  ) else ladder.find_last_where(rung => rung.exercise.position < exercise.position)
+  footings.find_last_where(
+    footing => footing.exercise.position < exercise.position and footing.has_enough_at(exercise)
+  ) else footings.find_last_where(footing => footing.exercise.position < exercise.position)
 }
 
 fn could_be_wall(exercise: Exercise) -> Bool { exercise.beyond() is some(:top | :unknown) }
 
-fn as_wall(exercise: Exercise, footing: Rung, early: Map<Size, Confidence>) -> Wall? {
+fn as_wall(exercise: Exercise, footing: Footing, early: Map<Size, Confidence>) -> Wall? {
   proved require could_be_wall(exercise)
   claim (result is not none) == is_wall(exercise, footing.exercise, early)
   claim if result is some(wall) {
-    wall.after == footing.exercise and wall.has_counts_of(exercise)
+    wall.footing == footing.exercise and wall.has_counts_of(exercise)
   }
 
   tried = footing.tries_at(exercise)
   failures = tried.count(outcome => not outcome.passed)
   if tried.is_empty() or 4 * failures < 3 * tried.size { return none }
-  wall = Wall { after: footing.exercise, tries: tried.size, failures }
+  wall = Wall { footing: footing.exercise, tries: tried.size, failures }
   match (early.get(exercise.position), wall.confidence()) {
     (none, _) | (some(:tentative), :sure) => wall
     else => none
@@ -98,13 +104,13 @@ fn find_walls(panel: Panel, early: Map<Size, Confidence>) -> Map<Size, Wall> {
 
   var found = Map<Size, Wall>()
   if not panel.exercises.any(could_be_wall) { return found }
-  ladder = ladder_of(panel, early)
+  footings = possible_footings(panel, early)
   for at, exercise in panel.exercises {
     invariant are_walls(found, panel, at, early)
 
     if could_be_wall(exercise)
-        and find_footing(panel, at, ladder, early) is some(footing)
-        and as_wall(exercise, ladder[footing], early) is some(wall) {
+        and find_footing(panel, at, footings, early) is some(chosen)
+        and as_wall(exercise, footings[chosen], early) is some(wall) {
       found[exercise.position] = wall
     }
   }
