@@ -52,13 +52,13 @@ pub fn of(panel: Panel, jump: Jump) -> Findings {
   claim are_gaps_of(result.gaps, panel, jump)
   claim are_steep_steps(result.steep_steps, panel, panel.exercises.size, result.too_early, jump)
 
-  // What looks too early is too early, unless it's a wall.
-  spec looks_early = find_too_early(panel, jump)
-  claim are_early_in(looks_early, panel, jump)
-  claim are_walls(result.walls, panel, panel.exercises.size, looks_early)
+  // What looks early is too early, unless it's a wall.
+  spec early_looking = find_early_looking(panel, jump)
+  claim are_early_looking(early_looking, panel, jump)
+  claim are_walls(result.walls, panel, panel.exercises.size, early_looking)
   claim every position: Size {
     result.too_early.get(position)
-      == if result.walls.has(position) { none } else { looks_early.get(position) }
+      == if result.walls.has(position) { none } else { early_looking.get(position) }
   }
 
   // A teacher is never told to fill a gap that already has an exercise in it.
@@ -86,7 +86,7 @@ pub fn of(panel: Panel, jump: Jump) -> Findings {
   // chance.
   claim every at, exercise in panel.exercises {
     every other in panel.exercises[..at] {
-      if is_footing(other, exercise, panel.exercises[..at], looks_early)
+      if is_footing(other, exercise, panel.exercises[..at], early_looking)
           and stops_most(exercise, other)
           and failures_by_passers(exercise, other) >= 10 {
         result.too_early.get(exercise.position) == :sure
@@ -95,13 +95,13 @@ pub fn of(panel: Panel, jump: Jump) -> Findings {
     }
   }
 
-  var early = find_too_early(panel, jump)
-  walls = find_walls(panel, early)
-  early.retain((position, _) => not walls.has(position))
+  early_looking = find_early_looking(panel, jump)
+  walls = find_walls(panel, early_looking)
+  too_early = early_looking.filter((position, _) => not walls.has(position))
   Findings {
     gaps: find_gaps(panel, jump),
-    steep_steps: find_steep_steps(panel, early, jump),
+    steep_steps: find_steep_steps(panel, too_early, jump),
+    too_early,
     walls,
-    too_early: early,
   }
 }

@@ -1,4 +1,5 @@
-// Finds the exercises that are much harder than what follows them.
+// Finds the exercises that look early, by being much harder than what follows them. Such an
+// exercise is only said to be too early if it isn't a wall, which is judged afterward.
 part of findings
 
 // How many of the exercises that follow it on the ruler an exercise is compared with.
@@ -15,9 +16,10 @@ fn harder_than(exercise: Exercise, other: Measure, jump: Jump) -> Confidence? {
   }
 }
 
-pub fn too_early(exercise: Exercise, later: [Measure], jump: Jump) -> Confidence? {
-  claim (result is not none) == is_early(exercise, later, jump)
-  claim (result == :sure) == is_surely_early(exercise, later, jump)
+// How sure it is that the exercise looks early, or none if it doesn't.
+pub fn early_verdict(exercise: Exercise, later: [Measure], jump: Jump) -> Confidence? {
+  claim (result is not none) == looks_early(exercise, later, jump)
+  claim (result == :sure) == surely_looks_early(exercise, later, jump)
 
   // An exercise is never blamed unless something much easier follows it.
   claim if result is not none and exercise.place is :on_scale(measure) {
@@ -33,8 +35,8 @@ pub fn too_early(exercise: Exercise, later: [Measure], jump: Jump) -> Confidence
   if 2 * surely_easier > next.size { :sure } else { :tentative }
 }
 
-fn find_too_early(panel: Panel, jump: Jump) -> Map<Size, Confidence> {
-  claim are_early_in(result, panel, jump)
+fn find_early_looking(panel: Panel, jump: Jump) -> Map<Size, Confidence> {
+  claim are_early_looking(result, panel, jump)
 
   var found = Map<Size, Confidence>()
   for at, exercise in panel.exercises {
@@ -44,7 +46,7 @@ fn find_too_early(panel: Panel, jump: Jump) -> Map<Size, Confidence> {
 
     invariant every done in 0..at { has_verdict(found, panel, done, jump) }
 
-    verdict = too_early(exercise, measures(panel.exercises[at + 1..]), jump)
+    verdict = early_verdict(exercise, measures(panel.exercises[at + 1..]), jump)
     if verdict is some(how_sure) { found[exercise.position] = how_sure }
   }
 

@@ -56,11 +56,11 @@ spec fn are_gaps_of(found: [Climb], panel: Panel, jump: Jump) -> Bool {
 
 // ---- Early exercises ----
 
-// An exercise comes too early if it's a jump harder than most of the next five. Asking for most
+// An exercise looks early if it's a jump harder than most of the next five. Asking for most
 // keeps one easy breather from making all that came before it look early. One that's beyond the top
 // counts as harder than them all, if someone who failed it passed a later one. Its fails alone
 // may only show who tried it.
-spec fn is_early(exercise: Exercise, later: [Measure], jump: Jump) -> Bool {
+spec fn looks_early(exercise: Exercise, later: [Measure], jump: Jump) -> Bool {
   next = later[..min(later.size, 5)]
   match exercise.place {
     :on_scale(measure) =>
@@ -72,17 +72,17 @@ spec fn is_early(exercise: Exercise, later: [Measure], jump: Jump) -> Bool {
 
 // It could be chance, unless most of those differences are beyond chance too, or ten learners or
 // more failed one beyond the top and passed a later one.
-spec fn is_surely_early(exercise: Exercise, later: [Measure], jump: Jump) -> Bool {
+spec fn surely_looks_early(exercise: Exercise, later: [Measure], jump: Jump) -> Bool {
   next = later[..min(later.size, 5)]
   :on_scale(measure) =
-    exercise.place else return is_early(exercise, later, jump) and exercise.passed_later >= 10
+    exercise.place else return looks_early(exercise, later, jump) and exercise.passed_later >= 10
   2 * next.count(
     other => measure.difficulty - other.difficulty >= jump and is_beyond_chance(other, measure)
   ) > next.size
 }
 
-// Whether it has just the exercises that come too early, going by what follows each on its ruler.
-spec fn are_early_in(found: Map<Size, Confidence>, panel: Panel, jump: Jump) -> Bool {
+// Whether it has just the exercises that look early, going by what follows each on its ruler.
+spec fn are_early_looking(found: Map<Size, Confidence>, panel: Panel, jump: Jump) -> Bool {
   (every position, _ in found {
     any exercise in panel.exercises { exercise.position == position }
   }) and every at in 0..panel.exercises.size { has_verdict(found, panel, at, jump) }
@@ -91,15 +91,16 @@ spec fn are_early_in(found: Map<Size, Confidence>, panel: Panel, jump: Jump) -> 
 spec fn has_verdict(found: Map<Size, Confidence>, panel: Panel, at: Int, jump: Jump) -> Bool {
   exercise = panel.exercises.get(at) else return false
   later = measures_of(panel.exercises[at + 1..])
-  found.has(exercise.position) == is_early(exercise, later, jump)
-    and (found.get(exercise.position) == :sure) == is_surely_early(exercise, later, jump)
+  found.has(exercise.position) == looks_early(exercise, later, jump)
+    and (found.get(exercise.position) == :sure) == surely_looks_early(exercise, later, jump)
 }
 
 // ---- Steep steps ----
 
-// How far an exercise takes the course. One that's off the scale, or too early, doesn't count.
-spec fn level_of(exercise: Exercise, early: Map<Size, Confidence>) -> Logits? {
-  if exercise.place is :on_scale(measure) and not early.has(exercise.position) {
+// How far an exercise takes the course. One that's off the scale, or left out, doesn't count. Steep
+// steps leave out what's too early, and walls leave out what looks early.
+spec fn level_of(exercise: Exercise, left_out: Map<Size, Confidence>) -> Logits? {
+  if exercise.place is :on_scale(measure) and not left_out.has(exercise.position) {
     measure.difficulty
   } else {
     none
@@ -107,20 +108,24 @@ spec fn level_of(exercise: Exercise, early: Map<Size, Confidence>) -> Logits? {
 }
 
 // Whether it's the hardest of these that count. Of two that tie, it's the later.
-spec fn is_hardest(hardest: Exercise, exercises: [Exercise], early: Map<Size, Confidence>) -> Bool {
-  exercises.has(hardest) and level_of(hardest, early) is some(top) and every other in exercises {
-    if level_of(other, early) is some(level) {
+spec fn is_hardest(
+  hardest: Exercise,
+  exercises: [Exercise],
+  left_out: Map<Size, Confidence>,
+) -> Bool {
+  exercises.has(hardest) and level_of(hardest, left_out) is some(top) and every other in exercises {
+    if level_of(other, left_out) is some(level) {
       level < top or (level == top and other.position <= hardest.position)
     }
   }
 }
 
 // Whether the exercise at `at` is a jump above all that count before it, and there are some.
-spec fn is_steep(panel: Panel, at: Int, early: Map<Size, Confidence>, jump: Jump) -> Bool {
+spec fn is_steep(panel: Panel, at: Int, too_early: Map<Size, Confidence>, jump: Jump) -> Bool {
   panel.exercises.get(at)?.place is some(:on_scale(measure))
-    and (any earlier in panel.exercises[..at] { level_of(earlier, early) is not none })
+    and (any earlier in panel.exercises[..at] { level_of(earlier, too_early) is not none })
     and every earlier in panel.exercises[..at] {
-      if level_of(earlier, early) is some(level) { measure.difficulty - level >= jump }
+      if level_of(earlier, too_early) is some(level) { measure.difficulty - level >= jump }
     }
 }
 
@@ -129,7 +134,7 @@ spec fn are_steep_steps(
   found: [Climb],
   panel: Panel,
   count: Int,
-  early: Map<Size, Confidence>,
+  too_early: Map<Size, Confidence>,
   jump: Jump,
 ) -> Bool {
   count <= panel.exercises.size
@@ -137,12 +142,12 @@ spec fn are_steep_steps(
     and (every step in found {
       step.is_true_to(panel) and any at in 0..count {
         step.to == panel.exercises[at]
-          and is_steep(panel, at, early, jump)
-          and is_hardest(step.from, panel.exercises[..at], early)
+          and is_steep(panel, at, too_early, jump)
+          and is_hardest(step.from, panel.exercises[..at], too_early)
       }
     })
     and every at in 0..count {
-      if is_steep(panel, at, early, jump) {
+      if is_steep(panel, at, too_early, jump) {
         any step in found { step.to == panel.exercises[at] }
       }
     }
@@ -172,14 +177,14 @@ spec fn is_footing(
   footing: Exercise,
   exercise: Exercise,
   earlier: [Exercise],
-  early: Map<Size, Confidence>,
+  early_looking: Map<Size, Confidence>,
 ) -> Bool {
   passed_by_ten =
     earlier.filter(other => other.passes >= 10 and tries_by_passers(exercise, other).size >= 10)
-  if (any other in passed_by_ten { level_of(other, early) is not none }) {
-    is_hardest(footing, passed_by_ten, early)
+  if (any other in passed_by_ten { level_of(other, early_looking) is not none }) {
+    is_hardest(footing, passed_by_ten, early_looking)
   } else {
-    is_hardest(footing, earlier, early)
+    is_hardest(footing, earlier, early_looking)
   }
 }
 
@@ -191,10 +196,14 @@ spec fn stops_most(exercise: Exercise, other: Exercise) -> Bool {
     and 4 * failures_by_passers(exercise, other) >= 3 * tries
 }
 
-// Whether it's a wall, going by `footing`. One that looks too early is only a wall if that could be
+// Whether it's a wall, going by `footing`. One that looks early is only a wall if that could be
 // chance, and the wall couldn't.
-spec fn is_wall(exercise: Exercise, footing: Exercise, early: Map<Size, Confidence>) -> Bool {
-  stops_most(exercise, footing) and match early.get(exercise.position) {
+spec fn is_wall(
+  exercise: Exercise,
+  footing: Exercise,
+  early_looking: Map<Size, Confidence>,
+) -> Bool {
+  stops_most(exercise, footing) and match early_looking.get(exercise.position) {
     none => true
     some(:tentative) => failures_by_passers(exercise, footing) >= 10
     some(:sure) => false
@@ -211,16 +220,17 @@ spec fn has_wall_verdict(
   found: Map<Size, Wall>,
   panel: Panel,
   at: Int,
-  early: Map<Size, Confidence>,
+  early_looking: Map<Size, Confidence>,
 ) -> Bool {
   exercise = panel.exercises.get(at) else return false
   earlier = panel.exercises[..at]
   match found.get(exercise.position) {
-    some(wall) => is_footing(wall.footing, exercise, earlier, early)
-      and is_wall(exercise, wall.footing, early)
+    some(wall) => is_footing(wall.footing, exercise, earlier, early_looking)
+      and is_wall(exercise, wall.footing, early_looking)
       and wall.has_counts_of(exercise)
     none => every other in earlier {
-      not (is_footing(other, exercise, earlier, early) and is_wall(exercise, other, early))
+      not (is_footing(other, exercise, earlier, early_looking)
+        and is_wall(exercise, other, early_looking))
     }
   }
 }
@@ -230,13 +240,13 @@ spec fn are_walls(
   found: Map<Size, Wall>,
   panel: Panel,
   count: Int,
-  early: Map<Size, Confidence>,
+  early_looking: Map<Size, Confidence>,
 ) -> Bool {
   count <= panel.exercises.size
     and (every position, _ in found {
       any at in 0..count { panel.exercises[at].position == position }
     })
-    and every at in 0..count { has_wall_verdict(found, panel, at, early) }
+    and every at in 0..count { has_wall_verdict(found, panel, at, early_looking) }
 }
 
 // Whether these are the panel's exercises that count, easiest first, and then in the course's
@@ -244,13 +254,15 @@ spec fn are_walls(
 spec fn are_possible_footings(
   footings: [Footing],
   panel: Panel,
-  early: Map<Size, Confidence>,
+  early_looking: Map<Size, Confidence>,
 ) -> Bool {
   (every footing in footings {
-    panel.exercises.has(footing.exercise) and level_of(footing.exercise, early) == footing.level
+    panel.exercises.has(footing.exercise)
+      and level_of(footing.exercise, early_looking) == footing.level
   })
     and (every exercise in panel.exercises {
-      level_of(exercise, early) is none or any footing in footings { footing.exercise == exercise }
+      level_of(exercise, early_looking) is none
+        or any footing in footings { footing.exercise == exercise }
     })
     and every at, footing in footings {
       every below in 0..at {

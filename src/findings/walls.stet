@@ -37,16 +37,17 @@ fn Footing.has_enough_at(self, later: Exercise) -> Bool {
   @exercise.passes >= sure_fails and @tries_at(later).size >= sure_fails
 }
 
-fn possible_footings(panel: Panel, early: Map<Size, Confidence>) -> List<Footing> {
-  claim are_possible_footings(result, panel, early)
+// The easiest comes first, and ties are in the course's order.
+fn possible_footings(panel: Panel, early_looking: Map<Size, Confidence>) -> List<Footing> {
+  claim are_possible_footings(result, panel, early_looking)
 
   var footings = List<Footing>()
   for at, exercise in panel.exercises {
     invariant every done in panel.exercises[..at] {
-      level_of(done, early) is none or any footing in footings { footing.exercise == done }
+      level_of(done, early_looking) is none or any footing in footings { footing.exercise == done }
     }
 
-    if exercise.measure() is some(measure) and not early.has(exercise.position) {
+    if exercise.measure() is some(measure) and not early_looking.has(exercise.position) {
       footings.push(Footing(exercise, measure.difficulty))
     }
   }
@@ -60,16 +61,16 @@ fn find_footing(
   panel: Panel,
   at: Size,
   footings: [Footing],
-  early: Map<Size, Confidence>,
+  early_looking: Map<Size, Confidence>,
 ) -> Size? {
-  proved require at < panel.exercises.size and are_possible_footings(footings, panel, early)
+  proved require at < panel.exercises.size and are_possible_footings(footings, panel, early_looking)
   spec earlier = panel.exercises[..at]
   claim if result is some(found) {
-    is_footing(footings[found].exercise, panel.exercises[at], earlier, early)
+    is_footing(footings[found].exercise, panel.exercises[at], earlier, early_looking)
   }
 
   claim every other in earlier {
-    if is_footing(other, panel.exercises[at], earlier, early) {
+    if is_footing(other, panel.exercises[at], earlier, early_looking) {
       result is some(found) and footings[found].exercise == other
     }
   }
@@ -82,9 +83,9 @@ fn find_footing(
 
 fn could_be_wall(exercise: Exercise) -> Bool { exercise.beyond() is some(:top | :unknown) }
 
-fn as_wall(exercise: Exercise, footing: Footing, early: Map<Size, Confidence>) -> Wall? {
+fn as_wall(exercise: Exercise, footing: Footing, early_looking: Map<Size, Confidence>) -> Wall? {
   proved require could_be_wall(exercise)
-  claim (result is not none) == is_wall(exercise, footing.exercise, early)
+  claim (result is not none) == is_wall(exercise, footing.exercise, early_looking)
   claim if result is some(wall) {
     wall.footing == footing.exercise and wall.has_counts_of(exercise)
   }
@@ -93,24 +94,24 @@ fn as_wall(exercise: Exercise, footing: Footing, early: Map<Size, Confidence>) -
   failures = tried.count(outcome => not outcome.passed)
   if tried.is_empty() or 4 * failures < 3 * tried.size { return none }
   wall = Wall { footing: footing.exercise, tries: tried.size, failures }
-  match (early.get(exercise.position), wall.confidence()) {
+  match (early_looking.get(exercise.position), wall.confidence()) {
     (none, _) | (some(:tentative), :sure) => wall
     else => none
   }
 }
 
-fn find_walls(panel: Panel, early: Map<Size, Confidence>) -> Map<Size, Wall> {
-  claim are_walls(result, panel, panel.exercises.size, early)
+fn find_walls(panel: Panel, early_looking: Map<Size, Confidence>) -> Map<Size, Wall> {
+  claim are_walls(result, panel, panel.exercises.size, early_looking)
 
   var found = Map<Size, Wall>()
   if not panel.exercises.any(could_be_wall) { return found }
-  footings = possible_footings(panel, early)
+  footings = possible_footings(panel, early_looking)
   for at, exercise in panel.exercises {
-    invariant are_walls(found, panel, at, early)
+    invariant are_walls(found, panel, at, early_looking)
 
     if could_be_wall(exercise)
-        and find_footing(panel, at, footings, early) is some(chosen)
-        and as_wall(exercise, footings[chosen], early) is some(wall) {
+        and find_footing(panel, at, footings, early_looking) is some(chosen)
+        and as_wall(exercise, footings[chosen], early_looking) is some(wall) {
       found[exercise.position] = wall
     }
   }
