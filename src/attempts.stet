@@ -1,19 +1,18 @@
 // Attempts at exercises, and the rule for which of them count.
 
-// Orders attempts by their time, then by their number, and then by their line in the file.
-pub type When = (Int, Int, Int)
+// What a row says of how early its attempt was. Stamps compare by time, then by the attempt's
+// number, and then by the line. The time or the number is 0 if the file has no such column.
+pub data Stamp { time: Int = 0, number: Int = 0, line: Int = 0 }
+
+pub Stamp is Ordered
 
 // Learners and exercises are each numbered from 0.
-pub data Attempt { learner: Size, exercise: Size, passed: Bool, when: When = (0, 0, 0) }
-
-fn Attempt.number(self) -> Int { @when.1 }
+pub data Attempt { learner: Size, exercise: Size, passed: Bool, stamp: Stamp = Stamp {} }
 
 // Both 0 and 1 can number a first attempt.
-pub fn Attempt.is_numbered_retry(self) -> Bool { @number() >= 2 }
+pub fn Attempt.is_numbered_retry(self) -> Bool { @stamp.number >= 2 }
 
-pub fn Attempt.line(self) -> Int { @when.2 }
-
-pub fn Attempt.is_before(self, since: Int?) -> Bool { since is some(start) and @when.0 < start }
+pub fn Attempt.is_before(self, since: Int?) -> Bool { since is some(start) and @stamp.time < start }
 
 // A learner and an exercise.
 pub type Pair = (Size, Size)
@@ -25,7 +24,7 @@ pub spec fn is_same_pair(a: Attempt, b: Attempt) -> Bool {
 }
 
 pub spec fn is_numbered_after(retry: Attempt, other: Attempt) -> Bool {
-  is_same_pair(retry, other) and retry.number() > other.number()
+  is_same_pair(retry, other) and retry.stamp.number > other.stamp.number
 }
 
 // Whether no learner has two attempts at one exercise.
@@ -37,19 +36,21 @@ pub spec fn has_no_retry(attempts: [Attempt]) -> Bool {
 
 // Whether `counted` has an attempt by the same learner at the same exercise, and no later.
 pub spec fn is_covered(attempt: Attempt, counted: [Attempt]) -> Bool {
-  any kept in counted { is_same_pair(kept, attempt) and kept.when <= attempt.when }
+  any kept in counted { is_same_pair(kept, attempt) and kept.stamp <= attempt.stamp }
 }
 
 // Whether only the order of their rows tells these attempts apart in time.
-fn are_tied(a: Attempt, b: Attempt) -> Bool { a.when.0 == b.when.0 and a.number() == b.number() }
+fn are_tied(a: Attempt, b: Attempt) -> Bool {
+  a.stamp.time == b.stamp.time and a.stamp.number == b.stamp.number
+}
 
 // Whether the learner has the opposite result at that exercise, with the same time and number.
 pub spec fn is_disputed(attempt: Attempt, all: [Attempt]) -> Bool {
   any other in all {
     is_same_pair(attempt, other)
       and other.passed != attempt.passed
-      and other.when.0 == attempt.when.0
-      and other.when.1 == attempt.when.1
+      and other.stamp.time == attempt.stamp.time
+      and other.stamp.number == attempt.stamp.number
   }
 }
 
@@ -69,7 +70,7 @@ pub fn firsts(attempts: [Attempt]) -> Firsts {
 
   // Later steps settle ties by this order, so where a retry is listed mustn't affect it.
   claim every at in 1..result.attempts.size {
-    result.attempts[at - 1].line() <= result.attempts[at].line()
+    result.attempts[at - 1].stamp.line <= result.attempts[at].stamp.line
   }
 
   claim every kept in result.attempts {
@@ -83,7 +84,7 @@ pub fn firsts(attempts: [Attempt]) -> Firsts {
     }
 
     invariant every seen in attempts[..at] {
-      earliest.get((seen.learner, seen.exercise)) is some(kept) and kept.when <= seen.when
+      earliest.get((seen.learner, seen.exercise)) is some(kept) and kept.stamp <= seen.stamp
     }
 
     invariant every pair in disputed { earliest.has(pair) }
@@ -95,18 +96,18 @@ pub fn firsts(attempts: [Attempt]) -> Firsts {
     if earliest.get(pair) is some(kept) {
       if are_tied(kept, attempt) {
         if kept.passed != attempt.passed { disputed.add(pair) }
-      } else if attempt.when < kept.when {
+      } else if attempt.stamp < kept.stamp {
         _ = disputed.swap_remove(pair)
       }
 
-      if kept.when <= attempt.when { continue }
+      if kept.stamp <= attempt.stamp { continue }
     }
 
     earliest[pair] = attempt
   }
 
   var in_order = earliest.values()
-  in_order.sort_by(kept => kept.line())
+  in_order.sort_by(kept => kept.stamp.line)
   Firsts { attempts: in_order, disputed }
 }
 
@@ -122,7 +123,7 @@ pub fn find_numbered_retry(counted: [Attempt], all: [Attempt]) -> Attempt? {
   }
 
   // Nearly all have the lowest number, so leaving those out keeps the map small.
-  lowest = (try all.min_by(attempt => attempt.number())).number()
+  lowest = (try all.min_by(attempt => attempt.stamp.number)).stamp.number
   var suspects = Map<Pair, Attempt>()
   for at, kept in counted {
     invariant every pair, suspect in suspects {
@@ -130,15 +131,15 @@ pub fn find_numbered_retry(counted: [Attempt], all: [Attempt]) -> Attempt? {
     }
 
     invariant every seen in counted[..at] {
-      if seen.number() > lowest { suspects.get((seen.learner, seen.exercise)) == seen }
+      if seen.stamp.number > lowest { suspects.get((seen.learner, seen.exercise)) == seen }
     }
 
-    if kept.number() > lowest { suspects[(kept.learner, kept.exercise)] = kept }
+    if kept.stamp.number > lowest { suspects[(kept.learner, kept.exercise)] = kept }
   }
 
   for other in all {
     suspect = suspects.get((other.learner, other.exercise)) else continue
-    if suspect.number() > other.number() { return suspect }
+    if suspect.stamp.number > other.stamp.number { return suspect }
   }
 
   none
@@ -171,8 +172,8 @@ pub fn count_lacking_first(earliest: [Attempt], all: [Attempt], since: Int?) -> 
 }
 
 test "a retry doesn't count, even if it's listed first" {
-  first = Attempt { learner: 0, exercise: 0, passed: false, when: (1, 0, 3) }
-  retry = Attempt { ..first, passed: true, when: (2, 0, 2) }
-  other = Attempt { ..retry, learner: 1, when: (2, 0, 4) }
+  first = Attempt { learner: 0, exercise: 0, passed: false, stamp: Stamp { time: 1, line: 3 } }
+  retry = Attempt { ..first, passed: true, stamp: Stamp { time: 2, line: 2 } }
+  other = Attempt { ..retry, learner: 1, stamp: Stamp { time: 2, line: 4 } }
   expect firsts([retry, first, other]).attempts == [first, other]
 }

@@ -113,7 +113,7 @@ fn Objections.add(edit self, majority: Int, is_disputed: Bool) {
 pub fn guess(book: Gradebook) -> Course {
   claim result.lists(book.exercises)
 
-  in_order = book.attempts.sorted_by(attempt => attempt.when)
+  in_order = book.attempts.sorted_by(attempt => attempt.stamp)
   followers = find_followers(in_order, book)
   successors = followers.map(own => own.map(follower => Int(follower.exercise)))
   circles = graph.Graph.of_lists(successors).strongly_connected_components().labels

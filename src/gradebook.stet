@@ -2,7 +2,7 @@
 import csv
 import time
 import unicode
-import ./attempts { Attempt }
+import ./attempts { Attempt, Stamp }
 
 // What was left out of the file's rows, and what they left unclear about which attempts were first.
 pub data Doubts {
@@ -75,7 +75,7 @@ pub fn Gradebook.new(
 
   // Only a row that's strictly before `since` can make it leave anything out.
   claim if succeeds and every attempt in all {
-    if since is some(start) { attempt.when.0 >= start }
+    if since is some(start) { attempt.stamp.time >= start }
   } {
     result.doubts.earlier_rows == 0 and every attempt in all {
       attempts.is_covered(attempt, result.attempts) or attempts.lacks_first(attempt, all)
@@ -85,7 +85,7 @@ pub fn Gradebook.new(
   // The rows before `since` take part in this, or their retries would pass for first attempts.
   var firsts = attempts.firsts(all)
   if attempts.find_numbered_retry(firsts.attempts, all) is some(retry) {
-    fail Invalid { line: retry.line(), mistake: :early_retry }
+    fail Invalid { line: retry.stamp.line, mistake: :early_retry }
   }
 
   earlier_rows = all.count(attempt => attempt.is_before(since))
@@ -127,7 +127,7 @@ spec fn Gradebook.is_renumbering_of(self, other: Gradebook) -> Bool {
   @doubts == other.doubts and @attempts.size == other.attempts.size and every at, now in @attempts {
     was = other.attempts[at]
     now.passed == was.passed
-      and now.when == was.when
+      and now.stamp == was.stamp
       and @exercises[now.exercise] == other.exercises[was.exercise]
       and every earlier in 0..at {
         (@attempts[earlier].learner == now.learner)
@@ -154,7 +154,7 @@ fn Gradebook.renumbered(self) -> Gradebook {
     invariant every done, now in counted {
       was = @attempts[done]
       now.passed == was.passed
-        and now.when == was.when
+        and now.stamp == was.stamp
         and learners.old_numbers.get(now.learner) == was.learner
         and exercises.old_numbers.get(now.exercise) == was.exercise
     }
@@ -328,7 +328,7 @@ fn Parser.read_row(edit self, row: csv.Reader) -> Attempt {
     learner: @learners.number_of(learner),
     exercise: @exercises.number_of(exercise),
     passed,
-    when: (moment, number, row.line),
+    stamp: Stamp { time: moment, number, line: row.line },
   }
 }
 
@@ -358,7 +358,7 @@ fn parse(text: Str, since: Time?) -> Gradebook {
   claim if succeeds {
     every kept in result.attempts {
       every Parser.read_row returned other {
-        not attempts.is_same_pair(kept, other) or kept.when <= other.when
+        not attempts.is_same_pair(kept, other) or kept.stamp <= other.stamp
       }
     }
   }
@@ -417,7 +417,7 @@ pub fn read(text: Str, since: Time? = none) -> Gradebook {
 
   // No attempt made before `since` counts.
   claim if succeeds and since is some(start) {
-    every kept in result.attempts { kept.when.0 >= start.value }
+    every kept in result.attempts { kept.stamp.time >= start.value }
   }
 
   parse(text, since).renumbered()

@@ -139,9 +139,9 @@ test "a row counts just when it's its learner's earliest at that exercise, and n
       row => (row.learner, row.exercise) == (timed.row.learner, timed.row.exercise)
     )
   )
-  expect book.attempts.map(attempt => attempt.line()).sorted() == first_lines
+  expect book.attempts.map(attempt => attempt.stamp.line).sorted() == first_lines
   for attempt in book.attempts {
-    row = drawn[attempt.line() - 2].row
+    row = drawn[attempt.stamp.line - 2].row
     expect book.exercises[attempt.exercise] == "Task {row.exercise}"
     expect attempt.passed == row.passed
   }
@@ -209,10 +209,10 @@ test "a row with only some of a header's words is an attempt" {
 // All that the later steps can see of a gradebook. Lines only matter by their order.
 fn view_of(text: Str) -> (List<Text>, Size, List<Attempt>) {
   book = read(text)
-  lines = book.attempts.map(attempt => attempt.line()).sorted()
+  lines = book.attempts.map(attempt => attempt.stamp.line).sorted()
   ranked = book.attempts.map(attempt => Attempt {
     ..attempt,
-    when: (attempt.when.0, attempt.when.1, lines.count(line => line < attempt.line())),
+    stamp: Stamp { ..attempt.stamp, line: lines.count(line => line < attempt.stamp.line) },
   })
 
   (book.exercises, book.learner_count, ranked)
@@ -309,7 +309,7 @@ test "from any start, what counts and what's in doubt match a plain model" (seed
   }
 
   book = read_since("{start}", text)
-  expect book.attempts.map(attempt => attempt.line()) == lines
+  expect book.attempts.map(attempt => attempt.stamp.line) == lines
   expect book.doubts == doubts
 }
 
@@ -335,7 +335,7 @@ test "every way to write a time of day goes with every way to write a zone" (see
   written = "1970-01-02{each("T", "t", " ")}{hour.zero_pad(2)}:{minute.zero_pad(2)}{seconds}{zone}"
   value = ((24 + hour) * 60 + minute - minutes_ahead) * 60_000_000 + micros
   expect Time.read(written) == Time { value, is_number: false }
-  expect read("learner,exercise,passed,time\na,x,1,{written}\n").attempts[0].when.0 == value
+  expect read("learner,exercise,passed,time\na,x,1,{written}\n").attempts[0].stamp.time == value
 }
 
 test "a zone needs an hour and a minute" {

@@ -1,6 +1,6 @@
 // Gradebooks for the other tests.
 import random
-import ./attempts { Attempt }
+import ./attempts { Attempt, Stamp }
 import ./course { Course }
 import ./gradebook { Gradebook }
 import ./panels { Beyond, Exercise, Learners, Logits, Measure, Outcome, Panel }
@@ -14,7 +14,8 @@ pub fn grid(rows: Str) -> Gradebook {
   for learner, row in learners {
     for exercise, mark in row.bytes {
       if mark == '.' { continue }
-      attempts.push(Attempt { learner, exercise, passed: mark == '1', when: (0, 0, attempts.size) })
+      stamp = Stamp { line: attempts.size }
+      attempts.push(Attempt { learner, exercise, passed: mark == '1', stamp })
     }
   }
 
