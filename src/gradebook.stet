@@ -1,8 +1,8 @@
 // Reads a CSV file of attempts. Learners' ids are replaced by numbers, and never leave this module.
 import csv
-import time
 import unicode
 import ./attempts { Attempt, Stamp }
+import ./times { Time }
 
 // What was left out of the file's rows, and what they left unclear about which attempts were first.
 pub data Doubts {
@@ -212,51 +212,17 @@ table parse_result(word: Str) -> Bool? {
   else                                         => none
 }
 
-// A time with no zone is read as UTC.
-fn parse_moment(text: Str) -> Moment? {
-  stamp = text.replace(" ", "T")
-  for ending in ["", "Z", ":00Z", "T00:00:00Z"] {
-    if time.parse(stamp + ending) is some(moment) { return moment }
-  }
-
-  // A zone may come straight after the minutes.
-  zone_at = "2027-01-04T09:00".size
-  if (try stamp.get(zone_at)) is not 'Z' | 'z' | '+' | '-' { return none }
-  time.parse("{stamp[..zone_at]}:00{stamp[zone_at..]}")
-}
-
-// A whole number, or else a date as its microseconds since 1970.
-pub type Time { pub readonly value: Int, is_number: Bool }
-
-fn parse_time(text: Str) -> Time? {
-  if text.to_int() is some(value) { return Time { value, is_number: true } }
-  Time { value: (try parse_moment(text)).micros(), is_number: false }
-}
-
-pub Time is Shown {
-  fn text(self) -> Text {
-    if @is_number { return "{@value}" }
-    moment = Moment.checked_from_micros(@value) else panic("it was read from a date")
-    "{moment}"
-  }
-}
-
-pub Time is FromText {
-  misfit = "should be like 2027-01-07 or 2027-01-07T09:30:00, or a whole number"
-  fn read(text: Str) -> Time? { parse_time(unicode.trim(text)) }
-}
-
 // Reads the times of one file, which have to be all dates or all numbers.
-type Times { are_numbers: Bool? = none }
+type TimeColumn { are_numbers: Bool? = none }
 
-fn Times.read(edit self, cell: Str) -> Int {
-  Time { value, is_number } = parse_time(cell) else fail Mistake.bad_time
+fn TimeColumn.read(edit self, cell: Str) -> Int {
+  Time { value, is_number } = times.parse(cell) else fail Mistake.bad_time
   if @are_numbers is some(earlier) and earlier != is_number { fail Mistake.mixed_times }
   @are_numbers = is_number
   value
 }
 
-fn Times.check_comparable(self, since: Time) {
+fn TimeColumn.check_comparable(self, since: Time) {
   are_numbers = @are_numbers else fail SinceMistake.no_times
   if are_numbers and not since.is_number { fail SinceMistake.needs_number }
   if since.is_number and not are_numbers { fail SinceMistake.needs_date }
@@ -305,7 +271,7 @@ fn find_separator(text: Str) -> csv.Separator {
 type Parser {
   learners: Numbering = Numbering {},
   exercises: Numbering = Numbering {},
-  times: Times = Times {},
+  time_column: TimeColumn = TimeColumn {},
 }
 
 fn Parser.read_row(edit self, row: csv.Reader) -> Attempt {
@@ -321,7 +287,10 @@ fn Parser.read_row(edit self, row: csv.Reader) -> Attempt {
   passed = parse_result(outcome.lower_ascii()) else fail Mistake.bad_result
 
   var moment = 0, number = 0
-  if (cell(row, "time") else cell(row, "timestamp")) is some(text) { moment = @times.read(text) }
+  if (cell(row, "time") else cell(row, "timestamp")) is some(text) {
+    moment = @time_column.read(text)
+  }
+
   if cell(row, "attempt") is some(text) { number = text.to_int() else fail Mistake.bad_attempt }
 
   Attempt {
@@ -400,7 +369,7 @@ fn parse(text: Str, since: Time?) -> Gradebook {
   }
 
   if all.is_empty() { fail Invalid { line: 1, mistake: :no_attempts } }
-  if since is some(start) { parser.times.check_comparable(start) }
+  if since is some(start) { parser.time_column.check_comparable(start) }
   book = Gradebook(parser.exercises.numbers.keys(), parser.learners.numbers.size, all, since?.value)
   if book.attempts.is_empty() {
     if since is not none { fail SinceMistake.nothing_left }

@@ -13,13 +13,14 @@ import ./gradebook
 import ./panels
 import ./plan
 import ./report
+import ./times
 
 // Places exercise difficulty and learner skill on one ruler.
 data Options {
   attempts: cli.FileOrDash,  // a CSV file with the columns learner, exercise and passed
   out: cli.File?,            // save the SVG here, and print a report in its place
   course: cli.File?,         // the exercises in order, with a name on each line
-  since: gradebook.Time?,    // leave out attempts made before this date or number
+  since: times.Time?,        // leave out attempts made before this date or number
   jump: findings.Jump = 1,   // highlight differences of at least this many logits
   plan: cli.File?,           // save a gentler order here, and say what's left to do
   keep: List<Text>,          // an exercise that the plan mustn't move
@@ -37,7 +38,7 @@ Options is cli.Cli {
 // A mistake in what the command was given, as a message for the user.
 type BadInput { message: Text }
 
-fn read_gradebook(bytes: [u8], since: gradebook.Time?) -> gradebook.Gradebook {
+fn read_gradebook(bytes: [u8], since: times.Time?) -> gradebook.Gradebook {
   text = bytes.utf8() else fail BadInput { message: "the attempts aren't UTF-8 text" }
   gradebook.read(text, since) catch e {
     message: Text = match e {
