@@ -1,4 +1,6 @@
 // Reads a CSV file of attempts. Learners' ids are replaced by numbers, and never leave this module.
+part gradebook/header
+
 import csv
 import unicode
 import ./attempts { Attempt, Stamp }
@@ -245,29 +247,6 @@ fn cell(row: csv.Reader, column: Str) -> Str? { unicode.trim(try row.get(column)
 
 fn has_line_break(name: Str) -> Bool { name.has('\n') or name.has('\r') }
 
-const needed_columns: List<Text> = ["learner", "exercise", "passed"]
-
-// An export that was joined to another may still begin with its byte-order mark.
-fn is_header(row: [Text]) -> Bool {
-  needed_columns.all(
-    column => row.any(
-      name => unicode.trim(name.trim_prefix("\u{feff}")).equals_no_case_ascii(column)
-    )
-  )
-}
-
-fn starts_with_header(text: Str, separator: csv.Separator) -> Bool {
-  var rows = csv.reader(text, separator)
-  (rows.next() catch csv.ParseError(_) { false }) and is_header(rows.row)
-}
-
-// A guess goes by the later rows too, and those may be another export's.
-fn find_separator(text: Str) -> csv.Separator {
-  guess = csv.guess_separator(text)
-  [guess, ',', ';', '\t', '|'].first_where(separator => starts_with_header(text, separator))
-    else guess
-}
-
 type Parser {
   learners: Numbering = Numbering {},
   exercises: Numbering = Numbering {},
@@ -275,7 +254,7 @@ type Parser {
 }
 
 fn Parser.read_row(edit self, row: csv.Reader) -> Attempt {
-  if is_header(row.row) { fail Mistake.second_header }
+  if is_header(row.row, allows_marks: true) { fail Mistake.second_header }
   learner = cell(row, "learner") else panic("the header was checked")
   exercise = cell(row, "exercise") else panic("the header was checked")
   outcome = cell(row, "passed") else panic("the header was checked")
@@ -347,17 +326,7 @@ fn parse(text: Str, since: Time?) -> Gradebook {
   // A bad row is never skipped.
   claim if succeeds { Parser.read_row never failed }
 
-  var rows = csv.named_reader(text, find_separator(text))
-  rows.rename_columns(name => unicode.trim(name).lower_ascii())
-  if not needed_columns.all(column => rows.names.has(column)) {
-    fail Invalid { line: 1, mistake: :missing_column }
-  }
-
-  if rows.names.has("time") and rows.names.has("timestamp") {
-    fail Invalid { line: 1, mistake: :two_times }
-  }
-
-  var parser = Parser {}, all = List<Attempt>()
+  var rows = read_header(text), parser = Parser {}, all = List<Attempt>()
   while rows.next() {
     invariant every kept in all {
       any Parser.read_row returned attempt { attempt == kept }
