@@ -1,5 +1,6 @@
 // Reads a CSV file of attempts. Learners' ids are replaced by numbers, and never leave this module.
-part gradebook/header
+// This file chooses what counts, and its parts do the steps before and after that.
+part gradebook/header, gradebook/rows, gradebook/renumbering
 
 import csv
 import unicode
@@ -100,88 +101,6 @@ pub fn Gradebook.new(
   Gradebook { exercises, learner_count, attempts: firsts.attempts, doubts }
 }
 
-// Gives numbers from 0 in place of others, in the order in which those are first seen.
-type Renumbering { new_numbers: List<Size?>, old_numbers: List<Size> = [] }
-  claim every at, number in @old_numbers {
-    @new_numbers.get(number) is some(some(new)) and new == at
-  }
-  claim every number, given in @new_numbers {
-    if given is some(new) { @old_numbers.get(new) == number }
-  }
-
-fn Renumbering.new(count: Size) -> Renumbering {
-  Renumbering { new_numbers: List<Size?>.filled(count, none) }
-}
-
-fn Renumbering.number_of(edit self, number: Size) -> Size {
-  claim @old_numbers.get(result) == number and @new_numbers.size == (old @new_numbers).size
-  claim @old_numbers == old @old_numbers or @old_numbers == old @old_numbers + [number]
-
-  if @new_numbers[number] is some(new) { return new }
-  new = @old_numbers.size
-  @new_numbers[number] = new
-  @old_numbers.push(number)
-  new
-}
-
-// Whether they have the same attempts, by the same learners, at exercises with the same names.
-spec fn Gradebook.is_renumbering_of(self, other: Gradebook) -> Bool {
-  @doubts == other.doubts and @attempts.size == other.attempts.size and every at, now in @attempts {
-    was = other.attempts[at]
-    now.passed == was.passed
-      and now.stamp == was.stamp
-      and @exercises[now.exercise] == other.exercises[was.exercise]
-      and every earlier in 0..at {
-        (@attempts[earlier].learner == now.learner)
-          == (other.attempts[earlier].learner == was.learner)
-      }
-  }
-}
-
-// Numbers the learners and exercises by the attempts that count, which drops those that have none.
-fn Gradebook.renumbered(self) -> Gradebook {
-  claim result.is_renumbering_of(self)
-  claim every number in 0..result.exercises.size {
-    any attempt in result.attempts { attempt.exercise == number }
-  }
-
-  claim every number in 0..result.learner_count {
-    any attempt in result.attempts { attempt.learner == number }
-  }
-
-  var learners = Renumbering(@learner_count), exercises = Renumbering(@exercises.size)
-  var counted = List<Attempt>()
-  counted.reserve(@attempts.size)
-  for attempt in @attempts {
-    invariant every done, now in counted {
-      was = @attempts[done]
-      now.passed == was.passed
-        and now.stamp == was.stamp
-        and learners.old_numbers.get(now.learner) == was.learner
-        and exercises.old_numbers.get(now.exercise) == was.exercise
-    }
-
-    // A number is only given out for an attempt, so no learner or exercise is without one.
-    invariant every number in 0..learners.old_numbers.size {
-      any now in counted { now.learner == number }
-    }
-
-    invariant every number in 0..exercises.old_numbers.size {
-      any now in counted { now.exercise == number }
-    }
-
-    learner = learners.number_of(attempt.learner)
-    counted.push(Attempt { ..attempt, learner, exercise: exercises.number_of(attempt.exercise) })
-  }
-
-  Gradebook {
-    exercises: exercises.old_numbers.map(number => @exercises[number]),
-    learner_count: learners.old_numbers.size,
-    attempts: counted,
-    doubts: @doubts,
-  }
-}
-
 // No message quotes a cell, since in a damaged row any cell could be a learner's id.
 pub table Mistake | message: Str {
   missing_column  | "the header needs the columns learner, exercise and passed"
@@ -206,78 +125,6 @@ pub table SinceMistake | message: Str {
   needs_number         | "--since is a date, but the file's times are numbers"
   needs_date           | "--since is a number, but the file's times are dates"
   nothing_left         | "there are no first attempts at or after --since"
-}
-
-table parse_result(word: Str) -> Bool? {
-  "1" or "true" or "yes" or "pass" or "passed" => true
-  "0" or "false" or "no" or "fail" or "failed" => false
-  else                                         => none
-}
-
-// Reads the times of one file, which have to be all dates or all numbers.
-type TimeColumn { are_numbers: Bool? = none }
-
-fn TimeColumn.read(edit self, cell: Str) -> Int {
-  Time { value, is_number } = times.parse(cell) else fail Mistake.bad_time
-  if @are_numbers is some(earlier) and earlier != is_number { fail Mistake.mixed_times }
-  @are_numbers = is_number
-  value
-}
-
-fn TimeColumn.check_comparable(self, since: Time) {
-  are_numbers = @are_numbers else fail SinceMistake.no_times
-  if are_numbers and not since.is_number { fail SinceMistake.needs_number }
-  if since.is_number and not are_numbers { fail SinceMistake.needs_date }
-}
-
-// Numbers names from 0, in the order in which they're first seen.
-type Numbering { numbers: Map<Text, Size> = Map() }
-  claim every at, entry in @numbers.entry_list() { entry.value == at }
-
-fn Numbering.number_of(edit self, name: Str) -> Size {
-  // The number leads back to the name, and earlier names keep theirs.
-  claim result < @numbers.size and @numbers.keys()[result] == name
-  claim (old @numbers).keys().is_prefix_of(@numbers.keys())
-
-  next = @numbers.size
-  @numbers.get_or_insert(name, next)
-}
-
-fn cell(row: csv.Reader, column: Str) -> Str? { unicode.trim(try row.get(column)) }
-
-fn has_line_break(name: Str) -> Bool { name.has('\n') or name.has('\r') }
-
-type Parser {
-  learners: Numbering = Numbering {},
-  exercises: Numbering = Numbering {},
-  time_column: TimeColumn = TimeColumn {},
-}
-
-fn Parser.read_row(edit self, row: csv.Reader) -> Attempt {
-  if is_header(row.row, allows_marks: true) { fail Mistake.second_header }
-  learner = cell(row, "learner") else panic("the header was checked")
-  exercise = cell(row, "exercise") else panic("the header was checked")
-  outcome = cell(row, "passed") else panic("the header was checked")
-  if learner.is_empty() { fail Mistake.blank_learner }
-  if exercise.is_empty() { fail Mistake.blank_exercise }
-
-  // A pair of stray quotes makes one cell of the rows between them, with their learners' ids.
-  if has_line_break(learner) or has_line_break(exercise) { fail Mistake.broken_name }
-  passed = parse_result(outcome.lower_ascii()) else fail Mistake.bad_result
-
-  var moment = 0, number = 0
-  if (cell(row, "time") else cell(row, "timestamp")) is some(text) {
-    moment = @time_column.read(text)
-  }
-
-  if cell(row, "attempt") is some(text) { number = text.to_int() else fail Mistake.bad_attempt }
-
-  Attempt {
-    learner: @learners.number_of(learner),
-    exercise: @exercises.number_of(exercise),
-    passed,
-    stamp: Stamp { time: moment, number, line: row.line },
-  }
 }
 
 // Its learners and exercises are those of every row, even if none of their rows counts.
