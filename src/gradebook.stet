@@ -52,6 +52,7 @@ pub fn Gradebook.new(
     result.exercises == old exercises and result.learner_count == learner_count
   }
 
+  // This is where attempts before `since` are left out. `parse` and `read` pass that claim on.
   claim if succeeds {
     every kept in result.attempts {
       all.has(kept)
@@ -159,6 +160,9 @@ fn parse(text: Str, since: Time?) -> Gradebook {
   }
 
   claim if succeeds { result.attempts.size > 0 }
+
+  // This repeats what Gradebook.new claims. Without it, the same claim on `read` has to be proved
+  // through this whole function, which takes most of a minute.
   claim if succeeds {
     every kept in result.attempts { not kept.is_before(since?.value) }
   }
@@ -200,7 +204,8 @@ pub fn read(text: Str, since: Time? = none) -> Gradebook {
     last parse returned parsed and result.is_renumbering_of(parsed)
   }
 
-  // No attempt made before `since` counts.
+  // No attempt made before `since` counts. Callers rely on this one, which holds after renumbering
+  // too. It doesn't use `is_before`, so that it checks that as well.
   claim if succeeds and since is some(start) {
     every kept in result.attempts { kept.stamp.time >= start.value }
   }
