@@ -96,7 +96,8 @@ test "each exercise is drawn under its own group's heading" (seed: u32) {
   words = words_in(chart_of(book))
   for at, section in words.replace("|Group ", "|\n").lines().last_items(all.size) {
     for number, name in book.exercises {
-      expect section.count("|{name}|") == all[at].exercises.count(shown => shown.number == number)
+      expect section.count("|{name}|")
+        == all[at].exercises.count(shown => shown.book_number == number)
     }
   }
 }
@@ -350,8 +351,8 @@ test "all text is within the page, and each finding is whole, whatever the names
   drawn = random_panel(seed)
   renamed = drawn.exercises.map(
     shown => panels.Exercise(
-      shown.number,
-      "{stem}{shown.number}",
+      shown.book_number,
+      "{stem}{shown.book_number}",
       shown.position,
       shown.outcomes.value,
       shown.measure(),

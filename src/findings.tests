@@ -106,8 +106,9 @@ test "beyond the top, the evidence is who failed it and passed something later" 
     for shown in panel.exercises.filter(exercise => exercise.beyond() == :top) {
       later = panel.exercises
         .filter(other => other.position > shown.position and other.measure() is not none)
-        .map(other => other.number)
-      failed = book.attempts.filter(tried => tried.exercise == shown.number and not tried.passed)
+        .map(other => other.book_number)
+      failed =
+        book.attempts.filter(tried => tried.exercise == shown.book_number and not tried.passed)
       passed = book.attempts.filter(tried => later.has(tried.exercise) and tried.passed)
       both = failed.count(first => passed.any(second => second.learner == first.learner))
       found = of(panel, 1)

@@ -11,9 +11,7 @@ pub data Estimate {
   difficulty: F64,
   // How far it may be off, measured from the mean difficulty.
   standard_error: F64,
-  // Its place among the fit's exercises.
-  index: Size,
-  // The standard error of its difference from each of those, by their indexes.
+  // The standard error of its difference from each of the fit's exercises, in their order.
   difference_errors: List<F64>,
 }
 
@@ -116,7 +114,6 @@ fn with_errors(difficulties: [F64], curvature: cholesky.Factor) -> List<Estimate
   List.filled_by(count, at => Estimate {
     difficulty: difficulties[at],
     standard_error: cholesky.dot(from_mean(at, count), covariance[at]).sqrt(),
-    index: at,
     difference_errors: List.filled_by(count, other => difference_error(covariance, at, other)),
   })
 }

@@ -11,10 +11,14 @@ test "two exercises are as far apart as the log odds of passing one and not the 
   expect fit.skills[0].is_near(0.0, 1e-4)
 }
 
+fn Fit.error_between(self, first: Size, second: Size) -> F64 {
+  @exercises[first].difference_errors[@exercises.position(second) else panic("it's fitted")]
+}
+
 test "the error of a difference doesn't depend on the ruler's average" {
   rows = "10. ".repeat(4000) + "01. ".repeat(1000) + each("", "110 101")
   fit = of(grid(rows).attempts)
-  expect fit.exercises[0].difference_errors[fit.exercises[1].index].is_near(0.03535, 1e-4)
+  expect fit.error_between(0, 1).is_near(0.03535, 1e-4)
 }
 
 test "every core has a fit, centered on 0, whatever the order of its rows" (seed: u32) {
@@ -25,9 +29,9 @@ test "every core has a fit, centered on 0, whatever the order of its rows" (seed
     for exercise, estimate in fit.exercises {
       expect estimate.standard_error > 0.0
       expect estimate.difficulty.is_near(backward.exercises[exercise].difficulty, 1e-3)
-      for number, other in fit.exercises {
-        error = estimate.difference_errors[other.index]
-        reversed = backward.exercises[number].difference_errors[backward.exercises[exercise].index]
+      for number, _ in fit.exercises {
+        error = fit.error_between(exercise, number)
+        reversed = backward.error_between(number, exercise)
         expect (error > 0.0) == (number != exercise) and error.is_near(reversed, 1e-3)
       }
     }
@@ -130,7 +134,7 @@ test "a true difference is within two of its standard errors about 95 times in 1
     for a, first in fit.exercises {
       for b, second in fit.exercises {
         truth = true_difficulties[a] - true_difficulties[b]
-        margin = 2.0 * first.difference_errors[second.index]
+        margin = 2.0 * fit.error_between(a, b)
         if a < b and truth.is_near(first.difficulty - second.difficulty, margin) { hits += 1 }
       }
     }

@@ -14,10 +14,11 @@ pub data Measure {
   difficulty: Logits,
   // Two standard errors, which covers the true difficulty about 95 times in 100.
   margin: Logits,
-  // Its place among its ruler's measures, whatever the course's order.
-  index: Size,
-  // Three standard errors of its difference from each of those, by their indexes.
-  difference_margins: Frozen<List<Logits>>,
+  // The most that chance could put between it and each exercise on its ruler, which is three
+  // standard errors of their difference.
+  chance_limits: Frozen<List<Logits>>,
+  // Where it is in every such list on its ruler. This has nothing to do with the course's order.
+  limit_index: Size,
 }
 
 // Which end of the ruler something is beyond.
@@ -34,8 +35,10 @@ pub type Place =
 pub data Outcome { learner: Size, passed: Bool }
 
 pub type Exercise {
-  pub readonly number: Size,  // As in the gradebook.
+  // What the gradebook, the groups and the fit know it by. It's never shown.
+  pub readonly book_number: Size,
   pub readonly name: Text,
+  // Its place in the course, counting from 1. This is the number that a teacher sees.
   pub readonly position: Size,
   pub readonly passes: Size,
   pub readonly tries: Size,
@@ -52,7 +55,7 @@ pub type Exercise {
   claim if @place is :on_scale(_) { 0 < @passes < @tries }
 
 pub fn Exercise.new(
-  number: Size,
+  book_number: Size,
   name: Str,
   position: Size,
   take outcomes: List<Outcome>,
@@ -79,7 +82,7 @@ pub fn Exercise.new(
   }
 
   Exercise {
-    number,
+    book_number,
     name,
     position,
     passes,
@@ -139,16 +142,16 @@ pub fn Panel.new(exercises: [Exercise], take learners: Learners) -> Panel {
 }
 
 spec fn Panel.shows(self, number: Int) -> Bool {
-  any shown in @exercises { shown.number == number }
+  any shown in @exercises { shown.book_number == number }
 }
 
 spec fn Panel.measures(self, number: Int) -> Bool {
-  any shown in @exercises { shown.number == number and shown.place is :on_scale(_) }
+  any shown in @exercises { shown.book_number == number and shown.place is :on_scale(_) }
 }
 
 spec fn Panel.straddles(self, class: Class) -> Bool {
-  (any shown in @exercises { class.exercises.has(shown.number) })
-    and any shown in @exercises { not class.exercises.has(shown.number) }
+  (any shown in @exercises { class.exercises.has(shown.book_number) })
+    and any shown in @exercises { not class.exercises.has(shown.book_number) }
 }
 
 pub fn Panel.has_ruler(self) -> Bool { @exercises.any(exercise => exercise.place is :on_scale(_)) }
@@ -157,14 +160,17 @@ fn to_logits(value: F64, rounding: Round = :half_even) -> Logits {
   Logits.from_float(value, rounding) else panic("a fit is finite")
 }
 
-fn to_measure(estimate: fit.Estimate) -> Measure {
+fn measure_in(fitted: fit.Fit, book_number: Size) -> Measure? {
+  limit_index = try fitted.exercises.position(book_number)
+  estimate = fitted.exercises.value_at(limit_index)
+
   // A difference is in whole hundredths, so rounding these down doesn't change which is more.
-  difference_margins = estimate.difference_errors.map(error => to_logits(3.0 * error, :floor))
+  chance_limits = estimate.difference_errors.map(error => to_logits(3.0 * error, :floor))
   Measure {
     difficulty: to_logits(estimate.difficulty),
     margin: to_logits(2.0 * estimate.standard_error),
-    index: estimate.index,
-    difference_margins: Frozen.of(difference_margins),
+    chance_limits: Frozen.of(chance_limits),
+    limit_index,
   }
 }
 
@@ -241,7 +247,7 @@ fn find_cliffs(panels: [Panel], by_learner: Map<Size, List<Attempt>>) -> List<Li
   var rulers = Map<Size, Size>()
   for at, panel in panels {
     for exercise in panel.exercises {
-      if exercise.place is :on_scale(_) { rulers[exercise.number] = at }
+      if exercise.place is :on_scale(_) { rulers[exercise.book_number] = at }
     }
   }
 
@@ -275,9 +281,9 @@ fn first_position(group: Group, order: Course) -> Size {
 
 // Whether it has its own name and position, and counts its own first attempts, all of them.
 spec fn is_true_to(shown: Exercise, book: Gradebook, order: Course) -> Bool {
-  own = book.attempts.filter(attempt => attempt.exercise == shown.number)
-  book.exercises.get(shown.number) == shown.name
-    and order.positions.get(shown.number) == shown.position
+  own = book.attempts.filter(attempt => attempt.exercise == shown.book_number)
+  book.exercises.get(shown.book_number) == shown.name
+    and order.positions.get(shown.book_number) == shown.position
     and shown.tries == own.size
     and shown.passes == own.count(attempt => attempt.passed)
     and shown.outcomes.value
@@ -292,7 +298,7 @@ fn place_exercise(
   order: Course,
 ) -> Exercise {
   proved require own.size > 0 and own == book.attempts.filter(attempt => attempt.exercise == number)
-  claim result.number == number and is_true_to(result, book, order)
+  claim result.book_number == number and is_true_to(result, book, order)
   claim if fitted.exercises.has(number) and has_mixed_results(number, book) {
     result.place is :on_scale(_)
   }
@@ -302,7 +308,7 @@ fn place_exercise(
     book.exercises[number],
     order.positions[number],
     own.map(attempt => Outcome { learner: attempt.learner, passed: attempt.passed }),
-    fitted.exercises.get(number).map(estimate => to_measure(estimate)),
+    measure_in(fitted, number),
     which_end(own, fitted),
   )
 }
@@ -340,7 +346,7 @@ pub fn of(book: Gradebook, order: Course) -> List<Panel> {
   claim if succeeds {
     every at, panel in result {
       every shown in panel.exercises {
-        every other in 0..result.size { other == at or not result[other].shows(shown.number) }
+        every other in 0..result.size { other == at or not result[other].shows(shown.book_number) }
       }
     }
   }

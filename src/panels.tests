@@ -10,14 +10,14 @@ test "what everyone passed or failed is beyond the scale, and moves nothing on i
     :on_scale(Measure {
       difficulty: -0.55,
       margin: 1.15,
-      index: 0,
-      difference_margins: Frozen.of([0, 3.46]),
+      chance_limits: Frozen.of([0, 3.46]),
+      limit_index: 0,
     }),
     :on_scale(Measure {
       difficulty: 0.55,
       margin: 1.15,
-      index: 1,
-      difference_margins: Frozen.of([3.46, 0]),
+      chance_limits: Frozen.of([3.46, 0]),
+      limit_index: 1,
     }),
     :everyone_failed,
   ]
@@ -64,7 +64,7 @@ test "an unlinked class gets a panel of its own, and changes no other" (seed: u3
 }
 
 fn difficulty_on(panel: Panel, number: Size) -> F64? {
-  measure = try (try panel.exercises.first_where(shown => shown.number == number)).measure()
+  measure = try (try panel.exercises.first_where(shown => shown.book_number == number)).measure()
   F64(measure.difficulty.units) / 100.0
 }
 
@@ -158,7 +158,7 @@ test "an exercise off the scale goes with most of its learners, at the end they 
   all = panels_of(book)
   for at, panel in all {
     for shown in panel.exercises.filter(exercise => exercise.measure() is none) {
-      own = book.attempts.filter(attempt => attempt.exercise == shown.number)
+      own = book.attempts.filter(attempt => attempt.exercise == shown.book_number)
       by_ruler = all.map(other => own.filter(attempt => has_skill(other, book, attempt.learner)))
       expect by_ruler.all(others => others.size <= by_ruler[at].size)
       :unmeasured(beyond) = shown.place else continue

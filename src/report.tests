@@ -90,9 +90,11 @@ test "the caution about who goes on is given unless everyone tried everything" (
 
 fn tries_by_passers(shown: Exercise, other: Exercise, book: Gradebook) -> List<Attempt> {
   ready = book.attempts
-    .filter(attempt => attempt.exercise == other.number and attempt.passed)
+    .filter(attempt => attempt.exercise == other.book_number and attempt.passed)
     .map(attempt => attempt.learner)
-  book.attempts.filter(attempt => attempt.exercise == shown.number and ready.has(attempt.learner))
+  book.attempts.filter(
+    attempt => attempt.exercise == shown.book_number and ready.has(attempt.learner)
+  )
 }
 
 // A slow model of README.md's rule for walls. It gives this exercise's line, if it's a wall.

@@ -76,8 +76,8 @@ pub fn random_panel(seed: u32) -> Panel {
     var measure: Measure? = Measure {
       difficulty: Logits.units(rng.below(2 * reach) - reach),
       margin: Logits.units(rng.below(reach)),
-      index: number,
-      difference_margins: Frozen.of(List.filled_by(31, _ => Logits.units(rng.below(3 * reach)))),
+      chance_limits: Frozen.of(List.filled_by(31, _ => Logits.units(rng.below(3 * reach)))),
+      limit_index: number,
     }
 
     if number >= 2 and rng.chance(0.2) {
@@ -147,8 +147,8 @@ pub fn course_of(difficulties: [Logits], margin: Logits = 0.2) -> Panel {
     at => Exercise(at, "{Char(u8(65 + at))}", at + 1, outcomes([true, false]), Measure {
       difficulty: difficulties[at],
       margin,
-      index: at,
-      difference_margins: Frozen.of(List.filled(difficulties.size, margin * 2)),
+      chance_limits: Frozen.of(List.filled(difficulties.size, margin * 2)),
+      limit_index: at,
     }),
   )
 

@@ -23,6 +23,6 @@ pub fn when_one_way(learners: Int) -> Confidence {
 fn confidence(easier: Measure, harder: Measure) -> Confidence {
   claim (result is :sure) == is_beyond_chance(easier, harder)
 
-  doubt = min(easier.margin + harder.margin, harder.difference_margins.value[easier.index])
+  doubt = min(easier.margin + harder.margin, harder.chance_limits.value[easier.limit_index])
   if harder.difficulty - easier.difficulty > doubt { :sure } else { :tentative }
 }

@@ -5,11 +5,11 @@ part of findings
 
 // ---- Chance and climbs ----
 
-// Whether the difference is more than both margins together, or than its own margin.
+// Whether the difference is more than both margins together, or than its own chance limit.
 spec fn is_beyond_chance(easier: Measure, harder: Measure) -> Bool {
   difference = harder.difficulty - easier.difficulty
   difference > easier.margin + harder.margin
-    or (harder.difference_margins.value.get(easier.index) is some(own) and difference > own)
+    or (harder.chance_limits.value.get(easier.limit_index) is some(own) and difference > own)
 }
 
 // Whether its ends are on the panel's ruler, and all else in it agrees with them.

@@ -8,7 +8,7 @@ spec fn has_mixed_results(number: Int, book: Gradebook) -> Bool {
 
 spec fn is_panel_of(panel: Panel, group: Group, book: Gradebook, order: Course) -> Bool {
   (every shown in panel.exercises {
-    group.exercises.has(shown.number) and is_true_to(shown, book, order)
+    group.exercises.has(shown.book_number) and is_true_to(shown, book, order)
   })
     and (every number in group.exercises { panel.shows(number) })
     and every attempt in group.core {
