@@ -357,8 +357,7 @@ test "all text is within the page, and each finding is whole, whatever the names
       shown.outcomes.value,
       shown.measure(),
       shown.beyond() else :unknown,
-      shown.passed_later,
-    )
+    ).with_passed_later(shown.passed_later)
   )
   panel = Panel(renamed, drawn.learners)
   var shown = ""

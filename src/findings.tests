@@ -78,20 +78,18 @@ test "however few try the rest of a ruler, a pair's own learners can rule out ch
 test "an exercise beyond the top is too early if those who failed it passed what follows" {
   later = measures(course_of([5], margin: 1).exercises)
   results = outcomes(List.filled(20, false) + [each(false, true)])
-  expect early_verdict(Exercise(0, "", 1, results, none, :top, 10), later, 1) == :sure
-  expect early_verdict(Exercise(0, "", 1, results, none, :top, 9), later, 1) == :tentative
-  expect early_verdict(Exercise(0, "", 1, results, none, :top, 1), later, 1) == :tentative
-  expect early_verdict(Exercise(0, "", 1, results, none, :top, 0), later, 1) is none
-  expect early_verdict(Exercise(0, "", 1, results, none, :top, 10), [], 1) is none
+  hard = Exercise(0, "", 1, results, none, :top)
+  expect early_verdict(hard.with_passed_later(10), later, 1) == :sure
+  expect early_verdict(hard.with_passed_later(9), later, 1) == :tentative
+  expect early_verdict(hard.with_passed_later(1), later, 1) == :tentative
+  expect early_verdict(hard.with_passed_later(0), later, 1) is none
+  expect early_verdict(hard.with_passed_later(10), [], 1) is none
 }
 
 test "no other exercise off the scale is too early" {
   later = measures(course_of([5], margin: 1).exercises)
-  expect early_verdict(
-    Exercise(0, "", 1, outcomes([true, false]), none, each(:bottom, :unknown), 1),
-    later,
-    1,
-  ) is none
+  unplaced = Exercise(0, "", 1, outcomes([true, false]), none, each(:bottom, :unknown))
+  expect early_verdict(unplaced.with_passed_later(1), later, 1) is none
 }
 
 test "beyond the top, the evidence is who failed it and passed something later" (seed: u32) {

@@ -61,8 +61,9 @@ pub fn Exercise.new(
   take outcomes: List<Outcome>,
   measure: Measure?,
   beyond: Beyond = :unknown,
-  passed_later: Size = 0,
 ) -> Exercise {
+  // The first line is tested on every call, including the tests' calls, which aren't proved. The
+  // second makes the program prove that its own calls meet it.
   require outcomes.size > 0
   proved require outcomes.size > 0
   claim result.outcomes.value == old outcomes and result.tries == (old outcomes).size
@@ -88,9 +89,15 @@ pub fn Exercise.new(
     passes,
     tries,
     place,
-    passed_later,
+    passed_later: 0,
     outcomes: Frozen.of(outcomes),
   }
+}
+
+// The count can't be known until all of a panel's exercises are placed, and it changes with their
+// order. So a new exercise has 0, and gets its count from this.
+pub fn Exercise.with_passed_later(self, count: Size) -> Exercise {
+  Exercise { ..self, passed_later: count }
 }
 
 pub fn Exercise.measure(self) -> Measure? {
@@ -218,13 +225,13 @@ fn find_last_passes(exercises: [Exercise]) -> Map<Size, Size> {
 // Fills in `passed_later`, which depends on the order of a panel's exercises.
 fn count_later_passes(exercises: [Exercise]) -> List<Exercise> {
   last_passes = find_last_passes(exercises)
-  exercises.map(exercise => Exercise {
-    ..exercise,
-    passed_later: exercise.outcomes.value.count(
+  exercises.map(exercise => {
+    count = exercise.outcomes.value.count(
       outcome => not outcome.passed
         and last_passes.get(outcome.learner) is some(last)
         and last > exercise.position
-    ),
+    )
+    exercise.with_passed_later(count)
   })
 }
 

@@ -87,17 +87,8 @@ pub fn random_panel(seed: u32) -> Panel {
 
     beyond = Beyond.all[rng.below(3)]
     passed_later = rng.below(results.count(passed => not passed) + 1)
-    exercises.push(
-      Exercise(
-        number,
-        "Task {number}",
-        2 * number + 1,
-        outcomes(results),
-        measure,
-        beyond,
-        passed_later,
-      )
-    )
+    exercise = Exercise(number, "Task {number}", 2 * number + 1, outcomes(results), measure, beyond)
+    exercises.push(exercise.with_passed_later(passed_later))
   }
 
   skills = List.filled_by(2 + rng.below(20), _ => Logits.units(rng.below(2 * reach) - reach))
