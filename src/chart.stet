@@ -4,18 +4,15 @@ import ./course { Course }
 import ./findings { Findings, Jump }
 import ./gradebook { Doubts }
 import ./layout { row_height }
+import ./page { line_of_text, margin, page_width, small }
 import ./panels { Beyond, Panel }
 import ./plan { Plan }
 import ./planned_climb
 import ./report
-import ./ruler { Ruler, margin, page_width, small }
+import ./ruler { Ruler }
 import ./svg { Block, Font }
 
 const title = "Lessons and Learners Ruler"
-
-fn line_of_text(words: Str, font: Font) -> Block {
-  Block { height: font.size + 8, shapes: [svg.text(margin, font.size / 2, words, font)] }
-}
 
 // A strip for the learners and exercises that have no measure.
 table Shelf | beyond: Beyond | heading: Str                       | learners_heading: Str {

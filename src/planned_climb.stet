@@ -1,10 +1,10 @@
 // Draws the climb that a ruler would have under its plan, in no color that a finding has.
 import markup
 import ./layout { Scale }
+import ./page { margin, page_width, small }
 import ./panels { Exercise, Logits }
 import ./plan { Plan }
 import ./report
-import ./ruler { margin, page_width, small }
 import ./svg { Block, Font, Point }
 
 const axis_x = 70

@@ -2,12 +2,12 @@
 import markup
 import ./findings { Climb, Confidence, Findings }
 import ./layout { Scale, row_height }
+import ./page { margin, page_width, small }
 import ./panels { Exercise, Logits, Measure, Panel }
 import ./report
 import ./svg { Block, Color, Font }
 
-// The page's columns, from left to right.
-pub const margin = 28
+// A ruler's columns, from left to right.
 const longest_bar = 190
 pub const bars_x = 280
 const ruler_left = 284
@@ -21,9 +21,6 @@ const measures_x = 815
 const passes_x = 925
 const path_left = 965
 const path_width = 275
-pub const page_width = 1280
-
-pub const small = Font { size: 12, color: :muted }
 
 // A bar of the histogram, which grows leftward from the ruler.
 pub fn bar(top: Int, height: Int, count: Int, tallest: Int, color: Color) -> List<Html> {
