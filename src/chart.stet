@@ -60,17 +60,14 @@ table color_of(kind: report.Kind) -> svg.Color {
 }
 
 fn draw_remark(remark: report.Remark) -> Block {
-  font = Font {}
-  left = margin + 80
-  lines = layout.wrapped(remark.text, font.size, page_width - margin - left)
-  var shapes: List<Html> = [
-    svg.text(margin, 14, remark.kind.title, Font { color: color_of(remark.kind), is_bold: true }),
-  ]
-  for at, line in lines {
-    shapes.push(svg.text(left, 14 + at * row_height, line, font))
-  }
+  title_font = Font { color: color_of(remark.kind), is_bold: true }
+  var block = page.paragraph(remark.text, Font {}, margin + 80, margin + 80)
+  block.shapes.insert(0, svg.text(margin, page.first_row_y, remark.kind.title, title_font))
+  block
+}
 
-  Block { height: lines.size * row_height + 2, shapes }
+fn draw_advice(advice: Str) -> Block {
+  page.paragraph(advice, Font { color: :plan }, margin, margin + 32)
 }
 
 fn draw_panel(panel: Panel, jump: Jump) -> Block {
@@ -92,19 +89,6 @@ fn draw_panel(panel: Panel, jump: Jump) -> Block {
   }
 
   svg.stack(blocks)
-}
-
-fn draw_advice(advice: Str) -> Block {
-  font = Font { color: :plan }
-  indent = 32
-  rows = layout.wrapped(advice, font.size, page_width - 2 * margin - indent)
-  var shapes = List<Html>()
-  for at, row in rows {
-    left = if at == 0 { margin } else { margin + indent }
-    shapes.push(svg.text(left, 14 + at * row_height, row, font))
-  }
-
-  Block { height: rows.size * row_height + 2, shapes }
 }
 
 // `plans` has one for each panel, or is empty if no plan was asked for.
