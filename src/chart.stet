@@ -52,15 +52,8 @@ fn Shelf.draw(self, panel: Panel, found: Findings, tallest: Int) -> Block {
   Block { height: height + 10, shapes }
 }
 
-table color_of(kind: report.Kind) -> svg.Color {
-  :cliff or :gap => :gap_ink
-  :steep_step    => :steep
-  :too_early     => :early
-  :wall          => :wall
-}
-
 fn draw_remark(remark: report.Remark) -> Block {
-  title_font = Font { color: color_of(remark.kind), is_bold: true }
+  title_font = Font { color: page.color_of(remark.kind), is_bold: true }
   var block = page.paragraph(remark.text, Font {}, margin + 80, margin + 80)
   block.shapes.insert(0, svg.text(margin, page.first_row_y, remark.kind.title, title_font))
   block

@@ -1,11 +1,20 @@
 // What every part of the chart shares: the page's size, its styles and its plain text.
 import markup
 import ./layout { row_height }
+import ./report
 import ./svg { Block, Font }
 
 pub const page_width = 1280
 pub const margin = 28
 pub const small = Font { size: 12, color: :muted }
+
+// A kind of finding has the same color wherever it's marked or named.
+pub table color_of(kind: report.Kind) -> svg.Color {
+  :cliff or :gap => :gap_ink
+  :steep_step    => :steep
+  :too_early     => :early
+  :wall          => :wall
+}
 
 pub fn line_of_text(words: Str, font: Font) -> Block {
   Block { height: font.size + 8, shapes: [svg.text(margin, font.size / 2, words, font)] }

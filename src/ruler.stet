@@ -2,7 +2,7 @@
 import markup
 import ./findings { Climb, Confidence, Findings }
 import ./layout { Scale, row_height }
-import ./page { margin, page_width, small }
+import ./page { color_of, margin, page_width, small }
 import ./panels { Exercise, Logits, Measure, Panel }
 import ./report
 import ./svg { Block, Color, Font }
@@ -36,24 +36,26 @@ fn hedged(words: Str, confidence: Confidence) -> Text {
 }
 
 // What's written beside the name of an exercise that's a finding.
-data Tag { words: Text, color: Color }
+data Tag { kind: report.Kind, words: Text }
+
+fn Tag.color(self) -> Color { color_of(@kind) }
 
 fn tag_of(exercise: Exercise, found: Findings) -> Tag? {
   if found.too_early.get(exercise.position) is some(confidence) {
-    return Tag { words: hedged("too early", confidence), color: :early }
+    return Tag { kind: :too_early, words: hedged("too early", confidence) }
   }
 
   if found.walls.get(exercise.position) is some(wall) {
-    return Tag { words: hedged("wall", wall.confidence()), color: :wall }
+    return Tag { kind: :wall, words: hedged("wall", wall.confidence()) }
   }
 
   step = try found.step_up_to(exercise.position)
-  Tag { words: hedged("steep", step.confidence), color: :steep }
+  Tag { kind: :steep_step, words: hedged("steep", step.confidence) }
 }
 
 pub fn label(exercise: Exercise, found: Findings, y: Int) -> Html {
   tagged = tag_of(exercise, found)
-  font = if tagged is some(tag) { Font { color: tag.color, is_bold: true } } else { Font {} }
+  font = if tagged is some(tag) { Font { color: tag.color(), is_bold: true } } else { Font {} }
   var shapes: List<Html> = [
     svg.text(names_x - 8, y, "{exercise.position}", small, :end),
     svg.text(names_x, y, layout.shortened(exercise.name, font.size, name_room), font),
@@ -62,7 +64,7 @@ pub fn label(exercise: Exercise, found: Findings, y: Int) -> Html {
   ]
   if tagged is some(tag) {
     tag_font = Font { size: 11, color: :paper, is_bold: true }
-    shapes.push(svg.rect(tags_x, y - 9, tag_width, 17, tag.color, radius: 8))
+    shapes.push(svg.rect(tags_x, y - 9, tag_width, 17, tag.color(), radius: 8))
     shapes.push(svg.text(tags_x + tag_width / 2, y, tag.words, tag_font, :middle))
   }
 
@@ -151,6 +153,18 @@ fn band_edge(y: Int, among_labels: Int) -> List<svg.Point> {
   ]
 }
 
+// A dot on the stick at `mark_y`, and a line from it to the exercise's label. Of the findings, only
+// being too early colors these.
+fn Ruler.pointer(self, mark: Mark, mark_y: Int, label_y: Int) -> List<Html> {
+  is_early = @found.too_early.has(mark.exercise.position)
+  line_color: Color = if is_early { color_of(:too_early) } else { :faint }
+  dot_color: Color = if is_early { color_of(:too_early) } else { :ink }
+  [
+    svg.line((ruler_right, mark_y), (labels_x - 4, label_y), line_color),
+    svg.dot((ruler_right, mark_y), 4, dot_color),
+  ]
+}
+
 // The gaps' bands, the stick and the labels, from back to front.
 fn Ruler.labeled_stick(self) -> List<Html> {
   // Gaps come first, since the narrowest is level with the exercise below it.
@@ -164,15 +178,7 @@ fn Ruler.labeled_stick(self) -> List<Html> {
   for at, y in placed {
     match rows[at] {
       :mark(mark) => {
-        is_early = @found.too_early.has(mark.exercise.position)
-        labels.push(
-          svg.line(
-            (ruler_right, wanted[at]),
-            (labels_x - 4, y),
-            if is_early { :early } else { :faint },
-          )
-        )
-        labels.push(svg.dot((ruler_right, wanted[at]), 4, if is_early { :early } else { :ink }))
+        labels += @pointer(mark, wanted[at], y)
         labels.push(label(mark.exercise, @found, y))
       }
       :gap(gap) => {
@@ -181,7 +187,7 @@ fn Ruler.labeled_stick(self) -> List<Html> {
         bands.push(@band(gap, top, bottom))
         caption =
           "{hedged("Gap", gap.confidence)} · {gap.rise()} logits · {report.learners(gap.learners)}"
-        labels.push(svg.text(names_x, y, caption, Font { color: :gap_ink, is_bold: true }))
+        labels.push(svg.text(names_x, y, caption, Font { color: color_of(:gap), is_bold: true }))
       }
     }
   }
@@ -201,22 +207,15 @@ fn Ruler.path(self) -> List<Html> {
     point = @path_point(at)
     position = mark.exercise.position
     if at > 0 { lines.push(svg.line(@path_point(at - 1), point, :faint, 2)) }
-    steep_step = @found.step_up_to(position)
-    if steep_step is some(step) {
+    if @found.step_up_to(position) is some(step) {
       from = @marks.find_where(other => other.exercise.position == step.from.position)
         else panic("a step starts on the ruler")
-      lines.push(svg.line(@path_point(from), point, :steep, 4))
+      lines.push(svg.line(@path_point(from), point, color_of(:steep_step), 4))
     }
 
-    color: Color = if @found.too_early.has(position) {
-      :early
-    } else if steep_step is not none {
-      :steep
-    } else {
-      :ink
-    }
-
-    if has_room_for_numbers or color != :ink {
+    tag = tag_of(mark.exercise, @found)
+    color: Color = tag?.color() else :ink
+    if has_room_for_numbers or tag is not none {
       number = svg.text(
         point.0,
         point.1,
