@@ -1,7 +1,6 @@
 // The command: reads the files that it's given, and prints or saves the result.
 import cli
 import csv
-import file_details
 import io
 import system
 import unicode
@@ -10,6 +9,7 @@ import ./course
 import ./findings
 import ./fit
 import ./gradebook
+import ./overwrite { Files }
 import ./panels
 import ./plan
 import ./report
@@ -35,6 +35,15 @@ Options is cli.Cli {
   keep as "--keep NAME"
 }
 
+fn Options.files(self) -> Files {
+  Files {
+    attempts: @attempts.path(),
+    course: @course?.path(),
+    out: @out?.path(),
+    plan: @plan?.path(),
+  }
+}
+
 // A mistake in what the command was given, as a message for the user.
 type BadInput { message: Text }
 
@@ -51,9 +60,9 @@ fn read_gradebook(bytes: [u8], since: times.Time?) -> gradebook.Gradebook {
   }
 }
 
-fn read_course(file: cli.File, book: gradebook.Gradebook, options: Options) -> course.Course {
+fn read_course(file: cli.File, book: gradebook.Gradebook, files: Files) -> course.Course {
   list = io.read_text(file.path())
-  check_outputs(options, file.path(), list)
+  files.check_piped_course(list)
   course.from_list(book.exercises, list) catch e {
     message: Text = match e {
       :repeated(name) => "the course lists {report.quoted(name)} twice"
@@ -62,60 +71,6 @@ fn read_course(file: cli.File, book: gradebook.Gradebook, options: Options) -> c
     }
 
     fail BadInput { message }
-  }
-}
-
-fn is_file_of(path: Path, bytes: [u8]) -> Bool {
-  stat = io.stat(path) else return false
-  stat.kind is :file and stat.size == bytes.size and io.read(path) == bytes
-}
-
-// Whether it's anything but an ordinary file. A shell may pass a removed file in place of a pipe.
-fn is_piped(source: Path?) -> Bool {
-  path = source else return true
-  found = file_details.metadata(path, follow: true) else return true
-  found.kind is not :file or found.links == 0
-}
-
-fn would_overwrite_input(
-  output: cli.File?,
-  options: Options,
-  source: Path?,
-  contents: [u8],
-) -> Bool {
-  out = output else return false
-
-  // A pipe doesn't say which file it came from, so that's known by its contents.
-  if is_piped(source) and is_file_of(out.path(), contents) { return true }
-  inputs = [options.attempts.path(), options.course?.path()]
-  inputs.any(input => input is some(path) and io.is_same_file(path, out.path()))
-}
-
-fn is_same_output(first: Path, second: Path) -> Bool {
-  if io.stat(first) is not none or io.stat(second) is not none {
-    return io.is_same_file(first, second)
-  }
-
-  // A file that isn't there yet is known by its full path, even if a link leads to it.
-  a = file_details.resolve_link(first)
-  b = file_details.resolve_link(second)
-  io.is_within(a, b) and io.is_within(b, a)
-}
-
-// Call this with each input, once its contents have been read.
-fn check_outputs(options: Options, source: Path?, contents: [u8]) {
-  if would_overwrite_input(options.out, options, source, contents) {
-    fail BadInput { message: "--out is one of the inputs" }
-  }
-
-  if would_overwrite_input(options.plan, options, source, contents) {
-    fail BadInput { message: "--plan is one of the inputs" }
-  }
-
-  if options.plan is some(list)
-      and options.out is some(out)
-      and is_same_output(list.path(), out.path()) {
-    fail BadInput { message: "--plan is the same file as --out" }
   }
 }
 
@@ -161,22 +116,26 @@ fn run(options: Options) {
   claim before gradebook.read(_, since) { since == options.since }
 
   // Neither input is used until the outputs have been checked against it.
-  claim before read_gradebook(bytes, _) { check_outputs(contents: bytes) returned _ }
-  claim before course.from_list(_, list) { check_outputs(contents: list.bytes) returned _ }
+  claim before read_gradebook(bytes, _) { Files.check_outputs(contents: bytes) returned _ }
+  claim before course.from_list(_, list) {
+    Files.check_outputs returned _ and Files.check_piped_course(contents: list.bytes) returned _
+  }
 
   // A refusal saves nothing.
   claim before io.save_or_print(_, _) {
-    check_outputs returned _
-      and check_outputs never failed
+    Files.check_outputs returned _
+      and Files.check_outputs never failed
+      and Files.check_piped_course never failed
       and gradebook.read returned _
       and read_kept returned _
   }
 
+  files = options.files()
   attempts = io.reader_or_stdin(options.attempts.path()).read_all()
-  check_outputs(options, options.attempts.path(), attempts)
+  files.check_outputs(attempts)
   book = read_gradebook(attempts, options.since)
   order = if options.course is some(file) {
-    read_course(file, book, options)
+    read_course(file, book, files)
   } else {
     course.guess(book)
   }
@@ -201,6 +160,7 @@ fn main() -> u8 {
   run(options) catch e {
     return match e {
       BadInput(bad) => io.report(1, "ruler: {system.unquoted_line(bad.message)}")
+      overwrite.Clash(clash) => io.report(1, "ruler: {system.unquoted_line(clash.message)}")
       fit.DidNotSettle(_) => io.report(1, "ruler: the model didn't settle on a fit")
       io.Error(error) => io.report(2, "ruler: {error}")
     }
