@@ -69,6 +69,16 @@ pub fn Gradebook.new(
     }
   }
 
+  // What counts is its learner's earliest at that exercise. This keeps the same proof in `parse`
+  // short.
+  claim if succeeds {
+    every kept in result.attempts {
+      every other in all {
+        not attempts.is_same_pair(kept, other) or kept.stamp <= other.stamp
+      }
+    }
+  }
+
   claim if succeeds {
     result.doubts.earlier_rows == all.count(attempt => attempt.is_before(since))
       and result.doubts.retries_left_out
